@@ -30,3 +30,37 @@ test "a huge interval pays once" {
   expect dates(:weeks(Int.max_value(), 1), "2027-01-01", "2030-01-01") == "2027-01-04"
   expect dates(:months(Int.max_value(), 1), "2027-01-02", "2030-01-01") == "2027-02-01"
 }
+
+type Offset = Int where 0 <= it <= 1500
+type SmallInterval = Int where 1 <= it <= 13
+
+// Walks a calendar, and keeps every nth day that matches.
+fn every_nth(days: [Date], n: Int, matches: fn(Date) -> Bool) -> List<Date> {
+  var kept = List<Date>()
+  for index, date in days.filter(matches) {
+    if index % n == 0 { kept.push(date) }
+  }
+
+  kept
+}
+
+test "agrees with counting off a calendar" (
+  offset: Offset,
+  interval: SmallInterval,
+  weekday: Weekday,
+  month_day: time.Day,
+) {
+  start = day("2026-01-01").plus_days(offset) else panic("in range")
+  calendar = day("2025-12-01").through(day("2032-12-31"))
+  days = calendar.filter(date => date >= start)
+
+  weekly = Schedule { start, rhythm: :weeks(interval, weekday) }
+  expect calendar.filter(date => weekly.falls_on(date))
+    == every_nth(days, interval, date => date.weekday() == weekday)
+
+  monthly = Schedule { start, rhythm: :months(interval, month_day) }
+  expect calendar.filter(date => monthly.falls_on(date)) == every_nth(days, interval, date => {
+    tomorrow = date.plus_days(1) else panic("in range")
+    date.day == month_day or (tomorrow.day == 1 and date.day < month_day)
+  })
+}
