@@ -1,0 +1,41 @@
+import ./helpers { day, money }
+
+fn source() -> Source {
+  Source { sender: "ann@example.com", sent: day("2026-12-01") }
+}
+
+fn rent() -> Order {
+  start = day("2027-01-01")
+  schedule = Schedule { start, rhythm: :months(1, 31) }
+  Order("rent", start, Terms { payee: "Acme", amount: money("900"), schedule, source: source() })
+}
+
+fn due(order: Order, first: Str = "2026-01-01", last: Str = "2027-04-30") -> Text {
+  reminders = order.reminders(Horizon { first: day(first), last: day(last) })
+  reminders.map(reminder => "{reminder.date} {reminder.terms.amount}").join(", ")
+}
+
+test "the horizon includes both of its ends" {
+  expect due(rent(), "2027-01-31", "2027-02-28") == "2027-01-31 900.00, 2027-02-28 900.00"
+  expect due(rent(), "2027-02-01", "2027-02-27") == ""
+  expect due(rent(), "9999-12-01", "9999-12-31") == "9999-12-31 900.00"
+}
+
+test "a cancellation keeps the reminder on its own date" {
+  var order = rent()
+  order.cancel(day("2027-02-28"))
+  expect due(order) == "2027-01-31 900.00, 2027-02-28 900.00"
+}
+
+test "the earliest cancellation counts, whichever came first" {
+  var order = rent()
+  for effective in ["2027-03-31", "2027-02-27", "2027-04-30"] { order.cancel(day(effective)) }
+  expect due(order) == "2027-01-31 900.00"
+  expect order.last_day() == day("2027-02-27")
+}
+
+test "an order that is cancelled before it starts yields nothing" {
+  var order = rent()
+  order.cancel(day("2026-12-15"))
+  expect due(order) == ""
+}
