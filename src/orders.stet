@@ -10,6 +10,15 @@ pub data Source { sender: Text, sent: Date }
 pub data Terms { payee: Text, amount: Amount, schedule: Schedule, source: Source }
 pub data Reminder { date: Date, terms: Terms }
 
+// A term that is none stays as it was.
+pub data Amendment {
+  effective: Date,
+  payee: Text? = none,
+  amount: Amount? = none,
+  schedule: Schedule? = none,
+  source: Source,
+}
+
 // The days to write reminders for, including both ends.
 pub data Horizon { first: Date, last: Date }
 
@@ -17,11 +26,33 @@ pub type Order {
   pub readonly reference: Text,
   pub readonly start: Date,
   original: Terms,
+  amendments: List<Amendment> = [],  // in the order that they were sent
   cancellations: List<Date> = [],
 }
 
 pub fn Order.new(reference: Str, start: Date, take terms: Terms) -> Order {
   Order { reference, start, original: terms }
+}
+
+pub fn Order.amend(edit self, take amendment: Amendment) {
+  // Before its effective date, no reminder is added, removed or altered.
+  claim every date: Date {
+    if date < amendment.effective { @reminder_on(date) == (old self).reminder_on(date) }
+  }
+
+  // From then on, the terms that it gives apply, and the others are as they would have been.
+  claim every date: Date {
+    if date >= amendment.effective {
+      @terms_on(date).payee == (amendment.payee else (old self).terms_on(date).payee)
+        and @terms_on(date).amount == (amendment.amount else (old self).terms_on(date).amount)
+        and @terms_on(date).schedule == (amendment.schedule else (old self).terms_on(date).schedule)
+    }
+  }
+
+  // It can't undo a cancellation.
+  claim @cancellations == old @cancellations
+
+  @amendments.push(amendment)
 }
 
 pub fn Order.cancel(edit self, effective: Date) {
@@ -38,10 +69,29 @@ pub fn Order.cancel(edit self, effective: Date) {
 // The effective date of the earliest cancellation, which is the one that counts.
 pub fn Order.last_day(self) -> Date? { @cancellations.min() }
 
+// Each term comes from the last amendment that gives it and has taken effect.
+pub fn Order.terms_on(self, date: Date) -> Terms {
+  payee = @amendments.last_where(each => each.effective <= date and each.payee is not none)
+  amount = @amendments.last_where(each => each.effective <= date and each.amount is not none)
+  latest = @amendments.last_where(each => each.effective <= date)
+  Terms {
+    payee: payee?.payee else @original.payee,
+    amount: amount?.amount else @original.amount,
+    schedule: @schedule_on(date),
+    source: latest?.source else @original.source,
+  }
+}
+
+fn Order.schedule_on(self, date: Date) -> Schedule {
+  latest = @amendments.last_where(each => each.effective <= date and each.schedule is not none)
+  latest?.schedule else @original.schedule
+}
+
+// Asking about each date once is what keeps an old and a new schedule from both claiming it.
 fn Order.reminder_on(self, date: Date) -> Reminder? {
   if date < @start or @cancellations.any(effective => effective < date) { return none }
-  if not @original.schedule.falls_on(date) { return none }
-  Reminder { date, terms: @original }
+  if not @schedule_on(date).falls_on(date) { return none }
+  Reminder { date, terms: @terms_on(date) }
 }
 
 pub fn Order.reminders(self, horizon: Horizon) -> List<Reminder> {

@@ -39,3 +39,40 @@ test "an order that is cancelled before it starts yields nothing" {
   order.cancel(day("2026-12-15"))
   expect due(order) == ""
 }
+
+fn new_amount(effective: Str, amount: Str) -> Amendment {
+  Amendment { effective: day(effective), amount: money(amount), source: source() }
+}
+
+fn new_rhythm(effective: Str, rhythm: schedule.Rhythm) -> Amendment {
+  start = day(effective)
+  Amendment { effective: start, schedule: Schedule { start, rhythm }, source: source() }
+}
+
+test "a new amount applies from its effective date, and day 31 survives it" {
+  var order = rent()
+  order.amend(new_amount("2027-02-28", "950"))
+  expect due(order, last: "2027-03-31") == "2027-01-31 900.00, 2027-02-28 950.00, 2027-03-31 950.00"
+}
+
+test "a date on both the old schedule and the new has one reminder" {
+  var order = rent()
+  order.amend(new_rhythm("2027-02-28", :months(1, 28)))
+  expect due(order, last: "2027-03-31") == "2027-01-31 900.00, 2027-02-28 900.00, 2027-03-28 900.00"
+}
+
+test "a later amendment overrides only the terms that it gives" {
+  var order = rent()
+  order.amend(new_amount("2027-04-01", "999"))
+  order.amend(new_rhythm("2027-04-01", :months(1, 2)))
+  order.amend(new_amount("2027-03-01", "950"))
+  expect due(order, "2027-02-01") == "2027-02-28 900.00, 2027-03-31 950.00, 2027-04-02 950.00"
+}
+
+test "an amendment neither starts an order early nor revives it" {
+  var order = rent()
+  order.cancel(day("2027-01-31"))
+  order.amend(new_rhythm("2026-06-01", :months(1, 15)))
+  order.amend(new_amount("2027-03-01", "950"))
+  expect due(order) == "2027-01-15 900.00"
+}
