@@ -1,0 +1,147 @@
+// Finds the instructions in an email's text. Each is a paragraph, with any prose around it:
+//
+//     Change order: rent
+//     Amount: GBP 1,300
+//     Effective: 2027-03-01
+//
+// Nothing that looks like part of an instruction is skipped, since a misspelled "Effective" would
+// otherwise change a payment on the wrong day.
+
+import time { Date }
+import unicode
+import ./amount { Amount }
+import ./cadence { Cadence }
+
+pub data Instruction { reference: Text, effective: Date?, action: Action }
+
+pub type Action = open(payee: Text, amount: Amount, cadence: Cadence) | change(Changes) | cancel
+
+pub data Changes { payee: Text? = none, amount: Amount? = none, cadence: Cadence? = none }
+
+// `line` is the line of the email that it's about.
+pub data Mistake { line: Text, problem: Problem }
+
+Mistake is Shown {
+  fn text(self) -> Text { "\"{@line}\": {@problem.message}" }
+}
+
+pub table Problem   | message: Str {
+  unknown_heading   | "expected New order, Change order or Cancel order"
+  unknown_field     | "expected Payee, Amount, Schedule, Effective or a blank line"
+  stray_field       | "this must follow a New order, Change order or Cancel order line, with no blank line between"
+  repeated_field    | "the instruction already has this field"
+  bad_name          | "expected a name, with no control characters"
+  bad_amount        | "expected an amount above zero, such as GBP 1,250.00"
+  bad_schedule      | "expected a schedule such as monthly on the 31st, every second Friday or quarterly"
+  bad_date          | "expected a real date, written as 2027-03-31"
+  incomplete_order  | "a new order needs a Payee, an Amount and a Schedule"
+  empty_change      | "a change needs a Payee, an Amount or a Schedule"
+  cancel_with_terms | "a cancellation takes only an Effective date"
+}
+
+table Heading | label: Str {
+  open        | "new order"
+  change      | "change order"
+  cancel      | "cancel order"
+}
+
+type Field = payee | amount | schedule | effective
+
+// An instruction whose paragraph is still being read.
+type Draft {
+  first_line: Text,
+  heading: Heading,
+  reference: Text,
+  effective: Date? = none,
+  changes: Changes = Changes {},
+  seen: List<Field> = [],
+}
+
+pub fn parse(body: Str) -> List<Instruction> {
+  var drafts = List<Draft>(), is_in_paragraph = false
+  for line in own_lines(body) {
+    (label, value) = split_label(line)
+    if heading_for(label) is some(heading) {
+      reference = parse_name(value) else fail Mistake { line, problem: :bad_name }
+      drafts.push(Draft { first_line: line, heading, reference })
+      is_in_paragraph = true
+    } else if line.is_empty() {
+      is_in_paragraph = false
+    } else if is_in_paragraph {
+      drafts[drafts.size - 1].add(label, value) catch problem { fail Mistake { line, problem } }
+    } else if Field.from_name(label) is not none {
+      fail Mistake { line, problem: :stray_field }
+    } else if label.ends_with(" order") and not value.is_empty() {
+      fail Mistake { line, problem: :unknown_heading }
+    }
+  }
+
+  drafts.map(draft => draft.finish() catch problem {
+    fail Mistake { line: draft.first_line, problem }
+  })
+}
+
+// The lines that the sender wrote for this email, with their spaces tidied. A reply often carries
+// an earlier instruction, which mustn't be applied again, so quoted lines count as blank.
+fn own_lines(body: Str) -> List<Text> {
+  lines = body.lines().map(line => unicode.words(line).join(" "))
+  var own = List<Text>()
+  for at, line in lines {
+    if starts_earlier_email(lines[at..]) { break }
+    own.push(if line.starts_with(">") or line == "--" { "" } else { line })
+  }
+
+  own
+}
+
+// Outlook doesn't quote an earlier email, and puts a copy of its header above it instead.
+fn starts_earlier_email(lines: [Text]) -> Bool {
+  [first, second, ..] = lines else return false
+  split_label(first).0 == "from" and split_label(second).0 is "sent" | "date" | "to" | "subject"
+}
+
+// The label is in lower case, and is empty if the line has no colon.
+fn split_label(line: Str) -> (Text, Str) {
+  (label, some(value)) = line.cut(':') else return ("", line)
+  (label.trim().lower_ascii(), value.trim())
+}
+
+fn heading_for(label: Str) -> Heading? {
+  Heading.all.first_where(heading => heading.label == label)
+}
+
+fn parse_name(text: Str) -> Text? {
+  if unicode.name_key(text).is_empty() or text.char_list().any(c => c.is_unsafe_to_print()) {
+    none
+  } else {
+    text
+  }
+}
+
+fn Draft.add(edit self, label: Str, value: Str) {
+  field = Field.from_name(label) else fail Problem.unknown_field
+  if @seen.has(field) { fail Problem.repeated_field }
+  @seen.push(field)
+
+  match field {
+    :payee => @changes.payee = parse_name(value) else fail Problem.bad_name
+    :amount => @changes.amount = Amount.parse(value) else fail Problem.bad_amount
+    :schedule => @changes.cadence = Cadence.parse(value) else fail Problem.bad_schedule
+    :effective => @effective = Date.parse(value) else fail Problem.bad_date
+  }
+}
+
+fn Draft.finish(self) -> Instruction {
+  has_terms = @seen.any(field => field is not :effective)
+  action: Action = match @heading {
+    :open => {
+      (some(payee), some(amount), some(cadence)) =
+        (@changes.payee, @changes.amount, @changes.cadence) else fail Problem.incomplete_order
+      :open(payee, amount, cadence)
+    }
+    :change => if has_terms { :change(@changes) } else { fail Problem.empty_change }
+    :cancel => if has_terms { fail Problem.cancel_with_terms } else { :cancel }
+  }
+
+  Instruction { reference: @reference, effective: @effective, action }
+}

@@ -1,0 +1,71 @@
+import ./helpers { day, money }
+
+fn cancel(reference: Str) -> Instruction {
+  Instruction { reference, effective: none, action: :cancel }
+}
+
+test "a new order, with prose around it" {
+  body = """
+    Hello,
+    please set up this order:
+    NEW ORDER :  Office   rent
+    payee: Acme: Lettings
+    Effective: 2027-01-01
+      Amount:\u{a0}£1,250
+    Schedule: monthly on the 31st
+
+    Tel: 555 0100
+    """
+  cadence = Cadence.parse("monthly on day 31") else panic("valid")
+  expect parse(body) == [
+    Instruction {
+      reference: "Office rent",
+      effective: day("2027-01-01"),
+      action: :open("Acme: Lettings", money("£1250"), cadence),
+    },
+  ]
+}
+
+test "one email may have several instructions" {
+  change = Instruction {
+    reference: "b",
+    effective: none,
+    action: :change(Changes { amount: money("5") }),
+  }
+
+  expect parse("Cancel order: a\r\nChange order: b\r\nAmount: 5\r\n-- \r\nAnn\r\n")
+    == [cancel("a"), change]
+}
+
+test "an earlier email in a reply is left out" {
+  earlier = each(
+    "> Change order: b\n> Amount: 5",
+    "\nOn Monday, Ann wrote:\n>> Cancel order: b",
+    "\n-----Original Message-----\nFrom: Ann\nSent: Monday\n\nChange order: b\nAmount: 5",
+  )
+  expect parse("Cancel order: a\n{earlier}") == [cancel("a")]
+}
+
+fn problem(body: Str) -> Problem? {
+  _ = parse(body) catch mistake { return mistake.problem }
+  none
+}
+
+expect problem("Cancel order: a\n\nCancle order: b") == :unknown_heading
+expect problem("Cancel order: a\nEfective: 2027-03-01") == :unknown_field
+expect problem("Cancel order: a\nFrom: 2027-03-01") == :unknown_field
+expect problem("Cancel order: a\nbut not until March") == :unknown_field
+expect problem("Cancel order: a\n\nEffective: 2027-03-01") == :stray_field
+expect problem("Change order: a\nAmount: 5\nAmount: 6") == :repeated_field
+expect problem("Cancel order:") == :bad_name
+expect problem("Change order: a\nPayee: \u{1b}[2J") == :bad_name
+expect problem("Change order: a\nAmount: 1,25") == :bad_amount
+expect problem("Change order: a\nSchedule: often") == :bad_schedule
+expect problem("Cancel order: a\nEffective: 2027-02-31") == :bad_date
+expect problem("New order: a\nPayee: Acme\nAmount: 5") == :incomplete_order
+expect problem("Change order: a\nEffective: 2027-03-01") == :empty_change
+expect problem("Cancel order: a\nAmount: 5") == :cancel_with_terms
+
+test "no text makes it panic" (reference: Text, value: Text, field: Field) {
+  _ = problem("Change order: {reference}\n{field.name}: {value}")
+}
