@@ -1,0 +1,67 @@
+// Decodes one saved email into its sender, its date and its instructions.
+
+import zone
+import extra/mime
+import ./instructions { Instruction }
+import ./orders { Source }
+
+pub data Email { source: Source, sent_at: Moment, instructions: List<Instruction> }
+
+pub type Unreadable =
+  | damaged(Text)
+  | bad_sender
+  | bad_date
+  | no_plain_text
+  | no_instruction
+  | mistake(instructions.Mistake)
+
+Unreadable is Shown {
+  fn text(self) -> Text {
+    match self {
+      :damaged(reason) => "the email is damaged: {reason}"
+      :bad_sender => "its From header doesn't name one sender"
+      :bad_date => "its Date header is missing or unreadable"
+      :no_plain_text => "it has no plain text, and HTML and attachments aren't read"
+      :no_instruction => "it has no New order, Change order or Cancel order line"
+      :mistake(mistake) => "{mistake}"
+    }
+  }
+}
+
+pub fn parse(bytes: [u8]) -> Email {
+  (message, problems) = mime.parse(bytes, mime.Limits {})
+  if problems.first() is some(problem) { fail Unreadable.damaged("{problem}") }
+
+  sender = sender_of(message.headers) else fail Unreadable.bad_sender
+  date =
+    zone.parse_email_date(message.headers.get_text("date") else "") else fail Unreadable.bad_date
+  body = plain_text(message)
+  found = instructions.parse(body) catch mistake { fail Unreadable.mistake(mistake) }
+  if found.is_empty() { fail Unreadable.no_instruction }
+
+  // The day is the sender's own, which may not be UTC's. RFC 5322 takes an unknown zone as UTC.
+  local = date.local_time()
+  Email {
+    source: Source { sender, sent: local.date },
+    sent_at: date.moment() else local.date.at(local.time),
+    instructions: found,
+  }
+}
+
+pub fn subject(bytes: [u8]) -> Text { mime.Headers.parse(bytes).get_text("subject") else "" }
+
+fn sender_of(headers: mime.Headers) -> Text? {
+  [value] = headers.get_all("from") else return none
+  [mailbox] = mime.parse_mailboxes_strict(value) catch _ { return none } else return none
+  if mailbox.address.is_empty() { none } else { mailbox.address }
+}
+
+fn plain_text(message: mime.Part) -> Text {
+  parts =
+    message.body_parts("text/plain").filter(part => part.headers.content_type() == "text/plain")
+  if parts.is_empty() { fail Unreadable.no_plain_text }
+
+  // Lossy decoding could drop a digit or a currency sign.
+  texts = parts.map(part => part.text_strict()) catch e { fail Unreadable.damaged("{e}") }
+  texts.join("\n\n")
+}
