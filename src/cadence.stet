@@ -5,7 +5,7 @@ import unicode
 import ./schedule { Interval, Rhythm, Schedule, Weekday }
 
 // A schedule as it was written, which may leave its day and its start to be filled in.
-pub type Cadence { repeat: Repeat, start: Date? }
+pub type Cadence { repeat: Repeat, pub readonly start: Date? }
 
 type Repeat = weeks(Interval, Weekday?) | months(Interval, time.Day?)
 

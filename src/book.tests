@@ -1,0 +1,47 @@
+import ./helpers { day }
+
+const insurance =
+  "New order: Insurance\nPayee: Safe Co\nAmount: 300\nSchedule: quarterly\nEffective: 2027-01-31\n"
+
+// Applies an email that was sent on 2027-01-04, and lists the reminders up to August.
+fn due(body: Str) -> Text {
+  var book = Book()
+  for instruction in instructions.parse(body) {
+    book.apply(instruction, Source { sender: "ann@example.com", sent: day("2027-01-04") })
+  }
+
+  horizon = orders.Horizon { first: day("2026-01-01"), last: day("2027-08-31") }
+  reminders = book.orders().flat_map(order => order.reminders(horizon))
+  reminders.map(reminder => "{reminder.date} {reminder.terms.amount}").join(", ")
+}
+
+expect due(insurance) == "2027-01-31 300.00, 2027-04-30 300.00, 2027-07-31 300.00"
+
+test "a reference is matched whatever its case, and names one order for good" {
+  expect due("{insurance}Cancel order: INSURANCE\nEffective: 2027-02-01") == "2027-01-31 300.00"
+  expect due("{insurance}Cancel order: insurance\n{insurance}") fails :reference_in_use(_)
+  expect due("{insurance}Cancel order: insurence") fails :unknown_order(_)
+  expect due("Change order: insurance\nAmount: 5\n{insurance}") fails :unknown_order(_)
+}
+
+test "with no Effective line, an instruction applies from the day that it was sent" {
+  weekly = "New order: a\nPayee: b\nAmount: 5\nSchedule: weekly\n"
+  expect due("{weekly}Cancel order: a") == "2027-01-04 5.00"
+}
+
+test "a schedule that starts later leaves the old one running until then" {
+  expect due("{insurance}Change order: insurance\nSchedule: monthly from 2027-07-15\nAmount: 100")
+    == "2027-01-31 300.00, 2027-04-30 300.00, 2027-07-15 100.00, 2027-08-15 100.00"
+}
+
+test "repeating the schedule in a change doesn't move a payment" {
+  schedule = each("quarterly", "every 3 months on the 31st")
+  expect due(
+    "{insurance}Change order: insurance\nAmount: 320\nSchedule: {schedule}\nEffective: 2027-02-01"
+  ) == "2027-01-31 300.00, 2027-04-30 320.00, 2027-07-31 320.00"
+}
+
+test "a schedule that is changed before the order starts counts from the order's start" {
+  expect due("{insurance}Change order: insurance\nSchedule: every 6 months")
+    == "2027-01-31 300.00, 2027-07-31 300.00"
+}
