@@ -4,3 +4,9 @@ import ./amount { Amount }
 pub fn day(text: Str) -> Date { Date.parse(text) else panic("a test's date is valid") }
 
 pub fn money(text: Str) -> Amount { Amount.parse(text) else panic("a test's amount is valid") }
+
+// An email as it stands in an mbox file. `sent` is like "4 Jan 2027 09:00 +0000".
+pub fn saved_email(sent: Str, body: Str, headers: Str = "") -> Text {
+  separator = "From ann@example.com Thu Jan  7 09:00:00 2027\n"
+  "{separator}From: Ann <ann@example.com>\nDate: {sent}\nSubject: Orders\n{headers}\n{body}\n\n"
+}

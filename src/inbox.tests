@@ -1,0 +1,59 @@
+import ./helpers { day, saved_email }
+import ./orders
+
+fn book_of(file: Str) -> Book {
+  var inbox = Inbox()
+  for message in mbox.parse(file) { inbox.add(message) }
+  inbox.book()
+}
+
+fn rent() -> Text {
+  saved_email(
+    "1 Jan 2027 09:00 +0000",
+    "New order: rent\nPayee: Acme\nAmount: 900\nSchedule: monthly on the 31st",
+  )
+}
+
+fn new_amount(sent: Str, amount: Str, headers: Str = "") -> Text {
+  saved_email(sent, "Change order: rent\nAmount: {amount}", headers)
+}
+
+fn march_rent(file: Str) -> Text {
+  "{book_of(file).orders()[0].terms_on(day("2027-03-31")).amount}"
+}
+
+test "emails apply in the order that they were sent, allowing for time zones" {
+  earlier = new_amount("2 Jan 2027 12:00 +0500", "910")
+  later = new_amount("2 Jan 2027 09:00 +0000", "920")
+  expect march_rent(each(rent() + earlier + later, later + earlier + rent())) == "920.00"
+}
+
+test "emails sent at the same instant apply in the file's order, and a copy is ignored" {
+  first = new_amount("2 Jan 2027 09:00 +0000", "910")
+  second = new_amount("2 Jan 2027 09:00 +0000", "920")
+  expect march_rent(rent() + first + second + first + rent()) == "920.00"
+}
+
+test "an email that was deleted in the mail program is left out" {
+  mark = each("X-Status: D\n", "X-Mozilla-Status: 0009\n")
+  expect march_rent(rent() + new_amount("2 Jan 2027 09:00 +0000", "910", mark)) == "900.00"
+}
+
+test "every email that can't be used is reported" {
+  unknown = saved_email("2 Jan 2027 09:00 +0000", "Cancel order: rnet")
+  prose = saved_email("3 Jan 2027 09:00 +0000", "Please stop the rent.")
+  expect book_of(rent() + unknown + prose) fails Rejected {
+    complaints: [
+      Complaint {
+        label: Label { number: 2, subject: "Orders" },
+        reason: "no earlier email sets up an order called \"rnet\"",
+      },
+      Complaint {
+        label: Label { number: 3, subject: "Orders" },
+        reason: "it has no New order, Change order or Cancel order line",
+      },
+    ],
+  }
+}
+
+expect book_of("").orders().is_empty()
