@@ -1,5 +1,4 @@
 import ./helpers { day, saved_email }
-import ./orders
 
 fn book_of(file: Str) -> Book {
   var inbox = Inbox()

@@ -1,0 +1,93 @@
+// These tests run the real main on a simulated machine.
+import server/scenarios { CommandResult, run_command, write_file }
+import ./helpers { saved_email }
+
+fn office_mail() -> Text {
+  rent = "New order: rent\nPayee: Acme Lettings\nAmount: £1,250\nSchedule: monthly on the 31st"
+  paper = "New order: paper\nPayee: Quire Ltd\nAmount: £80.5\nSchedule: every second Friday"
+  cover = "New order: cover\nPayee: Safe Co\nAmount: £300\nSchedule: quarterly from 2027-06-01"
+  saved_email("4 Jan 2027 09:00 +0000", "{rent}\n\n{paper}\n\n{cover}")
+    + saved_email(
+      "5 Jan 2027 09:00 +0000",
+      "Change order: rent\nAmount: £1,300\nEffective: 2027-03-01",
+    )
+    + saved_email("6 Jan 2027 09:00 +0000", "Cancel order: paper\nEffective: 2027-01-22")
+}
+
+fn with_tool(scene: fn()) {
+  mail = office_mail()
+  scenarios.run(main, autostart: false, files: [("in", mail.bytes)], scene)
+}
+
+fn refusal(exit_code: Int, message: Str) -> CommandResult {
+  CommandResult { exit_code, stderr: "reminders: {message}\n" }
+}
+
+const office_table = """
+  Payments due from 2027-01-01 to 2027-03-31
+
+  Order  Date                     Amount  Payee
+
+  rent   2027-01-31 Sun        £1,250.00  Acme Lettings
+  rent   2027-02-28 Sun        £1,250.00  Acme Lettings
+  rent   2027-03-31 Wed        £1,300.00  Acme Lettings
+
+  paper  2027-01-08 Fri           £80.50  Quire Ltd
+  paper  2027-01-22 Fri           £80.50  Quire Ltd
+  paper  2027-01-22 cancelled
+
+  cover  nothing due
+
+  """
+
+test "prints each order's dates and amounts" with scenarios {
+  with_tool(() => {
+    expect run_command("in --from 2027-01-01 --until 2027-03-31")
+      == CommandResult { stdout: office_table }
+    expect run_command("in --from 2027-01-01 --days 90") == CommandResult { stdout: office_table }
+    write_file("empty", "")
+    expect run_command("empty") == CommandResult { stdout: "There are no standing orders.\n" }
+  })
+}
+
+test "the horizon is a year from today unless it's chosen" with scenarios {
+  with_tool(() => {
+    today = time.date(Clock.now())
+    last = today.plus_days(364) else panic("in range")
+    expect run_command("in").stdout.starts_with("Payments due from {today} to {last}\n")
+  })
+}
+
+test "a bad horizon or input file exits with 2" with scenarios {
+  with_tool(() => {
+    expect run_command("in --from 2027-02-01 --until 2027-01-31")
+      == refusal(2, "--until is before the first day, 2027-02-01")
+    expect run_command("in --days 9223372036854775807")
+      == refusal(2, "the horizon runs past the year 9999")
+    expect run_command("in --days 0").exit_code == 2
+    expect run_command("in --days 5 --until 2099-01-01").exit_code == 2
+    expect run_command("absent") == refusal(2, "absent: no such file or folder")
+    write_file("notes", "Pay the rent.\n")
+    expect run_command("notes") == refusal(
+      2,
+      "notes: the file isn't an mbox, because it doesn't begin with a From line that ends in LF or CR LF",
+    )
+  })
+}
+
+test "an email that can't be used exits with 1" with scenarios {
+  with_tool(() => {
+    write_file(
+      "in",
+      office_mail() + saved_email("7 Jan 2027 09:00 +0000", "Cancel order: rent\nEffective: soon"),
+    )
+    expect run_command("in") == CommandResult {
+      exit_code: 1,
+      stderr: """
+        reminders: email 4 ("Orders"): "Effective: soon": expected a real date, written as 2027-03-31
+        reminders: nothing was written: correct or delete those emails, and run this again
+
+        """,
+    }
+  })
+}

@@ -1,0 +1,35 @@
+// The table of upcoming payments.
+
+import unicode
+import zone
+import ./orders { Horizon, Order }
+
+pub fn table_of(all_orders: [Order], horizon: Horizon) -> Text {
+  if all_orders.is_empty() { return "There are no standing orders.\n" }
+
+  var rows: List<List<Text>> = [["Order", "Date", "Amount", "Payee"]]
+  for order in all_orders {
+    rows.push([])
+    rows.append(rows_of(order, horizon))
+  }
+
+  columns = unicode.format_table(rows, [:left, :left, :right, :left])
+  "Payments due from {horizon.first} to {horizon.last}\n\n{columns}"
+}
+
+// Every order has at least one row, so that staff can see that its emails were read.
+fn rows_of(order: Order, horizon: Horizon) -> List<List<Text>> {
+  var rows = List<List<Text>>()
+  for reminder in order.reminders(horizon) {
+    date = zone.format("%F %a", reminder.date.start_of_day())
+    rows.push([order.reference, date, "{reminder.terms.amount}", reminder.terms.payee])
+  }
+
+  if order.last_day() is some(last_day) and last_day <= horizon.last {
+    rows.push([order.reference, "{last_day} cancelled"])
+  } else if rows.is_empty() {
+    rows.push([order.reference, "nothing due"])
+  }
+
+  rows
+}
