@@ -1,0 +1,89 @@
+// Words each reminder as an email, and lays those out as an mbox.
+
+import codec
+import sha256
+import smtp
+import time { Date }
+import zone { Zone }
+import extra/mbox
+import extra/mime
+import ./cadence
+import ./orders { Horizon, Order, Reminder }
+
+// The domain .invalid is reserved, so a reply can't reach a stranger.
+const own_address = "reminders@standing-orders.invalid"
+const order_header = "X-Standing-Order"
+
+// Passes `add` the mbox a message at a time, with all the orders' reminders in date order.
+pub fn write_mbox<E>(all_orders: [Order], horizon: Horizon, office: Zone, add: fn([u8]) fails E) {
+  var due = List<(Str, Reminder)>()
+  for order in all_orders {
+    for reminder in order.reminders(horizon) { due.push((order.reference, reminder)) }
+  }
+
+  due.sort_by(((_, reminder)) => reminder.date)
+  for (reference, reminder) in due {
+    var bytes = List<u8>()
+    mbox.write(compose(reference, reminder, office), edit bytes)
+    add(bytes)
+  }
+}
+
+// Whether this program wrote the message. A reply to a reminder, or a forwarded one, doesn't count.
+pub fn is_reminder(message: mbox.Message) -> Bool {
+  mime.Headers.parse(message.bytes).get(order_header) is not none
+}
+
+fn compose(reference: Str, reminder: Reminder, office: Zone) -> mbox.Message {
+  terms = reminder.terms
+  address = smtp.Address.parse(own_address) else panic("our own address is valid")
+  mail = smtp.Mail {
+    sender: smtp.Mailbox { name: "Standing orders", address },
+    subject: "Due {reminder.date}: {terms.amount} to {terms.payee} ({reference})",
+    text: body(reference, reminder),
+    headers: [smtp.Header { name: order_header, value: reference }],
+  }
+
+  // Mail programs spot duplicates by the Message-ID, so it changes just when the text does.
+  unique_id = codec.hex(sha256.sha256(mail.text)[..16])
+  dated = local_noon(reminder.date, office)
+  var text = ""
+  mail.write(dated, unique_id, edit text) catch e {
+    panic("names with control characters are refused as they're read, but: {e}")
+  }
+
+  mbox.Message {
+    bytes: text.replace("\r\n", "\n").into_bytes(),
+    sender: own_address,
+    received_at: dated,
+  }
+}
+
+fn body(reference: Str, reminder: Reminder) -> Text {
+  terms = reminder.terms
+  """
+    A standing order is due on {zone.format("%A %-d %B %Y", reminder.date.start_of_day())}.
+    {short_month_note(reminder)}
+    Order:    {reference}
+    Payee:    {terms.payee}
+    Amount:   {terms.amount}
+    Schedule: {cadence.describe(terms.schedule.rhythm)}
+
+    The latest instruction in effect was sent by {terms.source.sender} on {terms.source.sent}.
+
+    """
+}
+
+fn short_month_note(reminder: Reminder) -> Text {
+  if reminder.terms.schedule.rhythm is :months(_, day) and day != reminder.date.day {
+    "This month has no day {day}, so it falls on the last day.\n"
+  } else {
+    ""
+  }
+}
+
+// A mail program shows dates in local time, and noon is safely inside the right day.
+fn local_noon(date: Date, office: Zone) -> Moment {
+  utc_noon = date.start_of_day() + 12h
+  utc_noon - Duration.from_seconds(office.offset_at(utc_noon).seconds)
+}

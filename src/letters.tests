@@ -1,0 +1,85 @@
+import ./helpers { day, money }
+import ./instructions
+import ./schedule { Schedule }
+
+fn monthly(
+  reference: Str,
+  month_day: time.Day,
+  payee: Str = "Acme",
+  amount: Str = "GBP 900",
+) -> Order {
+  start = day("2027-01-01")
+  Order(reference, start, orders.Terms {
+    payee,
+    amount: money(amount),
+    schedule: Schedule { start, rhythm: :months(1, month_day) },
+    source: orders.Source { sender: "ann@example.com", sent: start },
+  })
+}
+
+// The mbox for February and March 2027.
+fn written(all_orders: [Order], office: Zone = Zone.new_utc()) -> List<u8> {
+  var file = List<u8>()
+  horizon = Horizon { first: day("2027-02-01"), last: day("2027-03-31") }
+  write_mbox(all_orders, horizon, office, bytes => file.extend(bytes))
+  file
+}
+
+fn headers(file: [u8], name: Str) -> List<Text> {
+  mbox.parse(file).map(message => mime.Headers.parse(message.bytes).get_text(name) else "missing")
+}
+
+test "a reminder says what to pay, when, and who asked for it" {
+  file = written([monthly("rent", 31)])
+  message = mbox.parse(file)[0]
+  expect is_reminder(message) and not file.has('\r')
+  expect headers(file, "subject")[0] == "Due 2027-02-28: GBP 900.00 to Acme (rent)"
+  expect mime.parse(message.bytes, mime.Limits {}).0.text_strict() == """
+    A standing order is due on Sunday 28 February 2027.
+    This month has no day 31, so it falls on the last day.
+
+    Order:    rent
+    Payee:    Acme
+    Amount:   GBP 900.00
+    Schedule: monthly on day 31
+
+    The latest instruction in effect was sent by ann@example.com on 2027-01-01.
+
+    """
+}
+
+test "the orders' reminders are merged by date" {
+  file = written([monthly("late", 31), monthly("early", 1), monthly("tied", 28)])
+  expect headers(file, order_header) == ["early", "late", "tied", "early", "tied", "late"]
+}
+
+test "a Message-ID is unique, and changes only with its reminder" {
+  ids = headers(written([monthly("a", 1), monthly("b", 1)]), "message-id")
+  expect Set.of(ids).size == 4
+  expect headers(written([monthly("a", 1)]), "message-id") == [ids[0], ids[2]]
+  expect headers(written([monthly("a", 1, amount: "5")]), "message-id")[0] != ids[0]
+}
+
+test "a reminder shows on its due date in any time zone" {
+  rule = each("UTC0", "LINT-14", "SST11", "NZST-12NZDT,M9.5.0,M4.1.0/3", "GMT0BST,M3.5.0/1,M10.5.0")
+  office = zone.parse_posix(rule) else panic("valid")
+  shown = headers(written([monthly("rent", 28)], office), "date").map(header => {
+    office.to_local(zone.parse_email_date(header)?.moment() else panic("valid")).date
+  })
+
+  expect shown == [day("2027-02-28"), day("2027-03-28")]
+}
+
+fn check_name(text: Str) {
+  found = instructions.parse("Cancel order: {text}") catch _ { return }
+  name = found[0].reference
+  file = written([monthly(name, 1, payee: name)])
+  expect headers(file, order_header) == [name, name]
+  expect headers(file, "subject")[0] == "Due 2027-02-01: GBP 900.00 to {name} ({name})"
+}
+
+test "any name that an instruction may give is written intact" (text: Text) { check_name(text) }
+
+test "awkward names are written intact" {
+  check_name(each("Müller & Söhne 東京", "=?utf-8?Q?a=0AFrom_b?=", "x".repeat(5000), "From me"))
+}
