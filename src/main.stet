@@ -1,4 +1,4 @@
-// reminders INSTRUCTIONS [--from DATE] [--until DATE | --days N]
+// reminders INSTRUCTIONS --out FILE [--from DATE] [--until DATE | --days N]
 
 import cli
 import io
@@ -8,6 +8,7 @@ import zone
 import extra/mbox
 import ./book { Book }
 import ./inbox { Inbox }
+import ./letters
 import ./orders { Horizon }
 import ./report
 
@@ -16,13 +17,17 @@ const default_days = 365
 // Expands the standing orders in an mbox of instruction emails into dated reminders.
 data Options {
   instructions: cli.File,
-  first: Date?,  // the first day to cover (default: today)
-  last: Date?,   // the last day to cover
-  days: Days?,   // how many days to cover, in place of --until (default: 365)
+  out: cli.File,  // the mbox of reminders to write, which replaces the last run's
+  first: Date?,   // the first day to cover (default: today)
+  last: Date?,    // the last day to cover
+  days: Days?,    // how many days to cover, in place of --until (default: 365)
 } where last is none or days is none, "give --until or --days, and not both"
 
 Options is cli.Cli {
-  instructions as "INSTRUCTIONS", first as "--from DATE", last as "--until DATE"
+  instructions as "INSTRUCTIONS",
+  out as "-o --out FILE",
+  first as "--from DATE",
+  last as "--until DATE"
 }
 
 type Days = Int where it >= 1, "must be at least 1"
@@ -36,9 +41,26 @@ fn main() -> u8 {
 }
 
 fn run(options: Options) {
+  claim before io.save_with(path, _, _) {
+    read_book returned _ and check_replaceable(path) returned _
+  }
+
+  claim never uses files except [files.read, io.save_with]
+
   local_zone = zone.local(system.time_zone()) catch e { fail Failure.cannot_start("{e}") }
   horizon = choose_horizon(options, local_zone.to_local(Clock.now()).date)
   all_orders = read_book(options.instructions).orders()
+
+  out = options.out.path()
+  {
+    check_replaceable(out)
+    io.save_with(out, add => letters.write_mbox(all_orders, horizon, local_zone, add))
+  } catch e {
+    fail Failure.cannot_write(match e {
+      io.Error(cause) => "{options.out.text()}: {cause.reason}"
+      else => "{options.out.text()} holds something other than reminders, so it wasn't replaced"
+    })
+  }
 
   io.with_stdout(add => add(report.table_of(all_orders, horizon))) catch e {
     fail Failure.cannot_write("the table is incomplete: {e.reason}")
@@ -72,6 +94,16 @@ fn read_inbox(path: Path) -> Inbox {
   var saved = Inbox()
   for_each_message(path, message => saved.add(message))
   saved
+}
+
+type OtherMail {}
+
+// A slip in --out could otherwise wipe out the instructions, or somebody's inbox.
+fn check_replaceable(path: Path) {
+  if io.stat(path)?.kind is not some(:file) { return }
+  for_each_message(path, message => {
+    if not (letters.is_reminder(message) or message.is_folder_data()) { fail OtherMail {} }
+  })
 }
 
 // Holds one email at a time, since they may have large attachments.

@@ -1,5 +1,8 @@
 // These tests run the real main on a simulated machine.
-import server/scenarios { CommandResult, run_command, write_file }
+import server/scenarios {
+  CommandResult, check_all_or_nothing, check_concurrent, read_file, run_command, write_file,
+}
+import ./emails
 import ./helpers { saved_email }
 
 fn office_mail() -> Text {
@@ -23,6 +26,9 @@ fn refusal(exit_code: Int, message: Str) -> CommandResult {
   CommandResult { exit_code, stderr: "reminders: {message}\n" }
 }
 
+const january = "in -o out --from 2027-01-01 --until 2027-01-31"
+const february = "in -o out --from 2027-02-01 --until 2027-02-28"
+
 const office_table = """
   Payments due from 2027-01-01 to 2027-03-31
 
@@ -42,11 +48,13 @@ const office_table = """
 
 test "prints each order's dates and amounts" with scenarios {
   with_tool(() => {
-    expect run_command("in --from 2027-01-01 --until 2027-03-31")
+    expect run_command("in -o out --from 2027-01-01 --until 2027-03-31")
       == CommandResult { stdout: office_table }
-    expect run_command("in --from 2027-01-01 --days 90") == CommandResult { stdout: office_table }
+    expect run_command("in -o out --from 2027-01-01 --days 90")
+      == CommandResult { stdout: office_table }
     write_file("empty", "")
-    expect run_command("empty") == CommandResult { stdout: "There are no standing orders.\n" }
+    expect run_command("empty -o out")
+      == CommandResult { stdout: "There are no standing orders.\n" }
   })
 }
 
@@ -54,34 +62,36 @@ test "the horizon is a year from today unless it's chosen" with scenarios {
   with_tool(() => {
     today = time.date(Clock.now())
     last = today.plus_days(364) else panic("in range")
-    expect run_command("in").stdout.starts_with("Payments due from {today} to {last}\n")
+    expect run_command("in -o out").stdout.starts_with("Payments due from {today} to {last}\n")
   })
 }
 
 test "a bad horizon or input file exits with 2" with scenarios {
   with_tool(() => {
-    expect run_command("in --from 2027-02-01 --until 2027-01-31")
+    expect run_command("in -o out --from 2027-02-01 --until 2027-01-31")
       == refusal(2, "--until is before the first day, 2027-02-01")
-    expect run_command("in --days 9223372036854775807")
+    expect run_command("in -o out --days 9223372036854775807")
       == refusal(2, "the horizon runs past the year 9999")
-    expect run_command("in --days 0").exit_code == 2
-    expect run_command("in --days 5 --until 2099-01-01").exit_code == 2
-    expect run_command("absent") == refusal(2, "absent: no such file or folder")
+    expect run_command("in -o out --days 0").exit_code == 2
+    expect run_command("in -o out --days 5 --until 2099-01-01").exit_code == 2
+    expect run_command("absent -o out") == refusal(2, "absent: no such file or folder")
     write_file("notes", "Pay the rent.\n")
-    expect run_command("notes") == refusal(
+    expect run_command("notes -o out") == refusal(
       2,
       "notes: the file isn't an mbox, because it doesn't begin with a From line that ends in LF or CR LF",
     )
   })
 }
 
-test "an email that can't be used exits with 1" with scenarios {
+test "an email that can't be used exits with 1, and leaves the reminders alone" with scenarios {
   with_tool(() => {
+    expect run_command(january).exit_code == 0
+    before = read_file("out")
     write_file(
       "in",
       office_mail() + saved_email("7 Jan 2027 09:00 +0000", "Cancel order: rent\nEffective: soon"),
     )
-    expect run_command("in") == CommandResult {
+    expect run_command("in -o out") == CommandResult {
       exit_code: 1,
       stderr: """
         reminders: email 4 ("Orders"): "Effective: soon": expected a real date, written as 2027-03-31
@@ -89,5 +99,52 @@ test "an email that can't be used exits with 1" with scenarios {
 
         """,
     }
+
+    expect read_file("out") == before
   })
+}
+
+fn saved_subjects() -> List<Text> {
+  file = read_file("out") else panic("the reminders were saved")
+  mbox.parse(file).map(message => emails.subject(message.bytes))
+}
+
+test "each run replaces the last run's reminders" with scenarios {
+  with_tool(() => {
+    expect run_command(february).exit_code == 0
+    expect saved_subjects() == ["Due 2027-02-28: £1,250.00 to Acme Lettings (rent)"]
+    expect run_command(january).exit_code == 0
+    expect saved_subjects() == [
+      "Due 2027-01-08: £80.50 to Quire Ltd (paper)",
+      "Due 2027-01-22: £80.50 to Quire Ltd (paper)",
+      "Due 2027-01-31: £1,250.00 to Acme Lettings (rent)",
+    ]
+  })
+}
+
+test "a file that holds anything but reminders is never replaced" with scenarios {
+  with_tool(() => {
+    kept = "holds something other than reminders, so it wasn't replaced"
+    expect run_command("in -o in") == refusal(3, "in {kept}")
+    expect read_file("in") == office_mail()
+
+    expect run_command(january).exit_code == 0
+    reminders = read_file("out") else panic("the reminders were saved")
+    for contents in [reminders + office_mail(), "my notes\n"] {
+      write_file("out", contents)
+      expect run_command(january) == refusal(3, "out {kept}")
+      expect read_file("out") == contents
+    }
+  })
+}
+
+test "whatever fails, the reminders are the old ones or the new ones" with scenarios {
+  with_tool(() => {
+    expect run_command(january).exit_code == 0
+    check_all_or_nothing(february)
+  })
+}
+
+test "two runs at once act as if one ran after the other" with scenarios {
+  with_tool(() => check_concurrent(january, february))
 }
