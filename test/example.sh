@@ -1,0 +1,36 @@
+#!/bin/sh
+# Runs the README's example through the built program, and opens the result with Python's mail reader.
+set -eu
+example=$(dirname "$0")/../examples/instructions.mbox
+
+TZ=UTC "$PROGRAM" "$example" --out reminders.mbox --from 2027-01-07 --until 2027-04-30 > table
+diff - table <<'END'
+Payments due from 2027-01-07 to 2027-04-30
+
+Order      Date                        Amount  Payee
+
+rent       2027-01-31 Sun        GBP 1,250.00  Acme Lettings
+rent       2027-02-28 Sun        GBP 1,250.00  Acme Lettings
+rent       2027-03-31 Wed        GBP 1,300.00  Acme Lettings
+rent       2027-04-30 Fri        GBP 1,300.00  Acme Lettings
+
+paper      2027-01-08 Fri           GBP 80.50  Quire Supplies
+paper      2027-01-22 Fri           GBP 80.50  Quire Supplies
+paper      2027-02-05 Fri           GBP 80.50  Quire Supplies
+paper      2027-02-10 cancelled
+
+insurance  2027-01-15 Fri          GBP 312.00  Safe & Sound
+insurance  2027-04-15 Thu          GBP 312.00  Safe & Sound
+END
+
+python3 - <<'END'
+import email.utils, mailbox
+rows = [line.split() for line in open("table") if " GBP " in line]
+messages = list(mailbox.mbox("reminders.mbox"))
+assert not any(message.defects for message in messages)
+found = [
+    (str(email.utils.parsedate_to_datetime(message["Date"]).date()), message["X-Standing-Order"], message["Subject"].split()[3])
+    for message in messages
+]
+assert found == sorted((row[1], row[0], row[4]) for row in rows), found
+END

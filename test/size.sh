@@ -1,0 +1,20 @@
+#!/bin/sh
+# Runs far more than a small office has: 1,000 orders with 20 changes each, over ten years.
+set -eu
+
+awk 'function email(minute, body) {
+  printf "From a@b.example Mon Jan  4 09:00:00 2027\nFrom: a@b.example\n"
+  printf "Date: 4 Jan 2027 09:%02d +0000\n\n%s\n\n", minute, body
+}
+BEGIN {
+  for (n = 0; n < 1000; n++) {
+    email(0, "New order: o" n "\nPayee: p\nAmount: 1\nSchedule: monthly on the 31st")
+    for (k = 1; k <= 20; k++) email(k, "Change order: o" n "\nAmount: " k "\nEffective: " (2027 + k) "-01-01")
+  }
+}' > in
+
+start=$(date +%s)
+"$PROGRAM" in --out out --from 2027-01-01 --until 2036-12-31 > table
+[ "$(grep -c '^From ' out)" = 120000 ]
+[ "$(grep -c '^o' table)" = 120000 ]
+echo "120,000 reminders took $(( $(date +%s) - start )) s"
