@@ -31,6 +31,9 @@ pub type Order {
 }
 
 pub fn Order.new(reference: Str, start: Date, take terms: Terms) -> Order {
+  claim result.start == start and result.cancellations.is_empty()
+  claim every date: Date { result.terms_on(date) == terms }
+
   Order { reference, start, original: terms }
 }
 
@@ -89,6 +92,13 @@ fn Order.schedule_on(self, date: Date) -> Schedule {
 
 // Asking about each date once is what keeps an old and a new schedule from both claiming it.
 fn Order.reminder_on(self, date: Date) -> Reminder? {
+  // A live order is due just when the schedule in effect says so, and on the terms in effect.
+  claim (result is not none)
+    == (@start <= date
+      and (every effective in @cancellations { date <= effective })
+      and @terms_on(date).schedule.falls_on(date))
+  claim if result is some(reminder) { reminder.date == date and reminder.terms == @terms_on(date) }
+
   if date < @start or @cancellations.any(effective => effective < date) { return none }
   if not @schedule_on(date).falls_on(date) { return none }
   Reminder { date, terms: @terms_on(date) }
