@@ -22,7 +22,8 @@ Unreadable is Shown {
       :bad_sender => "its From header doesn't name one sender"
       :bad_date => "its Date header is missing or unreadable"
       :no_plain_text => "it has no plain text, and HTML and attachments aren't read"
-      :no_instruction => "it has no New order, Change order or Cancel order line"
+      :no_instruction =>
+        "it has no New order, Change order or Cancel order line, outside quoted or forwarded text"
       :mistake(mistake) => "{mistake}"
     }
   }

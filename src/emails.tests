@@ -55,3 +55,8 @@ test "no damage makes it panic" (at: u8, noise: List<u8>) {
   _ = subject(bytes)
   _ = parse(bytes) catch _ { return }
 }
+
+test "a forwarded instruction is refused, since its date isn't the email's" {
+  forwarded = "---------- Forwarded message ---------\nFrom: Bob\nDate: Monday\n\nCancel order: a\n"
+  expect parse("{sender}{date}\n{forwarded}") fails :no_instruction
+}

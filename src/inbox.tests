@@ -51,7 +51,7 @@ test "every email that can't be used is reported" {
       },
       Complaint {
         label: Label { number: 3, subject: "Orders" },
-        reason: "it has no New order, Change order or Cancel order line",
+        reason: "it has no New order, Change order or Cancel order line, outside quoted or forwarded text",
       },
     ],
   }
