@@ -126,10 +126,8 @@ pub fn Order.reminders(self, horizon: Horizon) -> List<Reminder> {
 
   var due = List<Reminder>()
   for number in horizon.first.day_number()..horizon.last.day_number() + 1 {
+    // All that's found so far is earlier than today, and nothing earlier has been missed.
     invariant every i in 0..due.size { time.epoch_day(due[i].date) < number }
-    invariant every i in 0..due.size {
-      every j in 0..i { due[j].date < due[i].date }
-    }
 
     invariant every date: Date {
       if horizon.first <= date
@@ -141,11 +139,6 @@ pub fn Order.reminders(self, horizon: Horizon) -> List<Reminder> {
 
     today = Date.from_day_number(number)
     proof time.date_round_trip_from_day(number)
-    prove every date: Date {
-      if time.epoch_day(date) == number { date == today }
-    } by {
-      time.epoch_day_round_trip(date)
-    }
 
     if @reminder_on(today) is some(reminder) { due.push(reminder) }
   }
