@@ -22,3 +22,23 @@
 5. No payment that's due within the horizon goes without a reminder.
 6. An email that can't be understood is never passed over in silence.
 7. Writing the reminders never destroys other mail, or leaves half a file.
+
+## Other rules
+- Order names match whatever their case and spacing. A name can't be used for a second order, even
+  after the first is cancelled.
+- A cancellation is final. The earliest effective date counts, and no amendment revives the order.
+- A change or a cancellation needs an order that was set up in an earlier email, or earlier in its own.
+- A new schedule starts afresh on the change's effective date, or the order's if that's later. One
+  that only repeats the schedule in effect keeps its dates, unless it says `from`.
+- With no Effective line, a schedule's `from` date is the effective date if it's after the day sent.
+- The day that an email was sent is the one in its sender's time zone. "Today" is the machine's.
+- An effective date may be in the past.
+- An email that was saved twice counts once, and one that a mail program marked deleted is left out.
+- An email needs one sender, a Date header, undamaged plain text and at least one instruction.
+- An amount is above zero, with at most two decimal places. `1,25` and `1.250` are refused as
+  unclear. A change replaces the currency along with the number.
+- A name or a payee can't hold control characters.
+- Payments aren't moved for weekends or holidays.
+- A reminder is dated noon, local time, on the day that the payment is due. The mbox is in date
+  order, and then in the order that the orders were set up, which is also the table's order.
+- A reminder keeps its Message-ID from run to run, unless its text changes.
