@@ -84,7 +84,7 @@ pub fn parse(body: Str) -> List<Instruction> {
 // The lines that the sender wrote for this email, with their spaces tidied. A reply often carries
 // an earlier instruction, which mustn't be applied again, so quoted lines count as blank.
 fn own_lines(body: Str) -> List<Text> {
-  lines = body.lines().map(line => unicode.words(line).join(" "))
+  lines = body.lines().map(tidied)
   var own = List<Text>()
   for at, line in lines {
     if starts_earlier_email(lines[at..]) { break }
@@ -92,6 +92,11 @@ fn own_lines(body: Str) -> List<Text> {
   }
 
   own
+}
+
+// Pasted text often brings a byte-order mark or a zero-width space, which nobody can see to remove.
+fn tidied(line: Str) -> Text {
+  unicode.words(line.replace("\u{feff}", "").replace("\u{200b}", "")).join(" ")
 }
 
 // Outlook doesn't quote an earlier email, and puts a copy of its header above it instead.
@@ -111,11 +116,9 @@ fn heading_for(label: Str) -> Heading? {
 }
 
 fn parse_name(text: Str) -> Text? {
-  if unicode.name_key(text).is_empty() or text.char_list().any(c => c.is_unsafe_to_print()) {
-    none
-  } else {
-    text
-  }
+  chars = text.char_list()
+  is_invisible = chars.all(c => c == ' ' or unicode.is_default_ignorable(c))
+  if is_invisible or chars.any(c => c.is_unsafe_to_print()) { none } else { text }
 }
 
 fn Draft.add(edit self, label: Str, value: Str) {

@@ -46,6 +46,8 @@ test "an earlier email in a reply is left out" {
   expect parse("Cancel order: a\n{earlier}") == [cancel("a")]
 }
 
+expect parse("\u{feff}Cancel order: \u{feff}rent\u{200b}") == [cancel("rent")]
+
 fn problem(body: Str) -> Problem? {
   _ = parse(body) catch mistake { return mistake.problem }
   none
@@ -58,6 +60,8 @@ expect problem("Cancel order: a\nbut not until March") == :unknown_field
 expect problem("Cancel order: a\n\nEffective: 2027-03-01") == :stray_field
 expect problem("Change order: a\nAmount: 5\nAmount: 6") == :repeated_field
 expect problem("Cancel order:") == :bad_name
+expect problem("Cancel order: \u{feff}") == :bad_name
+expect problem("Cancel order: \u{2060}") == :bad_name
 expect problem("Change order: a\nPayee: \u{1b}[2J") == :bad_name
 expect problem("Change order: a\nAmount: 1,25") == :bad_amount
 expect problem("Change order: a\nSchedule: often") == :bad_schedule
