@@ -35,6 +35,9 @@
 - An effective date may be in the past.
 - An email that was saved twice counts once, and one that a mail program marked deleted is left out.
 - An email needs one sender, a Date header, undamaged plain text and at least one instruction.
+- An earlier email starts at a `From:` line outside an instruction, if that doesn't give a date and
+  its paragraph has a `Sent:`, `Date:` or `Subject:` line. Nothing below it is read. Any other
+  `From:` line is refused.
 - An amount is above zero, with at most two decimal places. `1,25` and `1.250` are refused as
   unclear. A change replaces the currency along with the number.
 - A name or a payee has to be visible, and can't hold control characters. Byte-order marks and

@@ -29,6 +29,7 @@ pub table Problem   | message: Str {
   unknown_heading   | "expected New order, Change order or Cancel order"
   unknown_field     | "expected Payee, Amount, Schedule, Effective or a blank line"
   stray_field       | "this must follow a New order, Change order or Cancel order line, with no blank line between"
+  stray_from        | "this isn't the header of an earlier email, and a date belongs on an instruction's Effective line"
   repeated_field    | "the instruction already has this field"
   bad_name          | "expected a name, with no control characters"
   bad_amount        | "expected an amount above zero, such as GBP 1,250.00"
@@ -58,8 +59,9 @@ type Draft {
 }
 
 pub fn parse(body: Str) -> List<Instruction> {
+  lines = unquoted_lines(body)
   var drafts = List<Draft>(), is_in_paragraph = false
-  for line in own_lines(body) {
+  for at, line in lines {
     (label, value) = split_label(line)
     if heading_for(label) is some(heading) {
       reference = parse_name(value) else fail Mistake { line, problem: :bad_name }
@@ -69,6 +71,9 @@ pub fn parse(body: Str) -> List<Instruction> {
       is_in_paragraph = false
     } else if is_in_paragraph {
       drafts[drafts.size - 1].add(label, value) catch problem { fail Mistake { line, problem } }
+    } else if label == "from" {
+      if starts_earlier_email(lines[at..]) { break }
+      fail Mistake { line, problem: :stray_from }
     } else if Field.from_name(label) is not none {
       fail Mistake { line, problem: :stray_field }
     } else if label.ends_with(" order") and not value.is_empty() {
@@ -81,17 +86,12 @@ pub fn parse(body: Str) -> List<Instruction> {
   })
 }
 
-// The lines that the sender wrote for this email, with their spaces tidied. A reply often carries
-// an earlier instruction, which mustn't be applied again, so quoted lines count as blank.
-fn own_lines(body: Str) -> List<Text> {
-  lines = body.lines().map(tidied)
-  var own = List<Text>()
-  for at, line in lines {
-    if starts_earlier_email(lines[at..]) { break }
-    own.push(if line.starts_with(">") or line == "--" { "" } else { line })
-  }
-
-  own
+// The lines with their spaces tidied. A reply often carries an earlier instruction, which mustn't
+// be applied again, so quoted lines count as blank.
+fn unquoted_lines(body: Str) -> List<Text> {
+  body.lines()
+    .map(tidied)
+    .map(line => if line.starts_with(">") or line == "--" { "" } else { line })
 }
 
 // Pasted text often brings a byte-order mark or a zero-width space, which nobody can see to remove.
@@ -99,10 +99,13 @@ fn tidied(line: Str) -> Text {
   unicode.words(line.replace("\u{feff}", "").replace("\u{200b}", "")).join(" ")
 }
 
-// Outlook doesn't quote an earlier email, and puts a copy of its header above it instead.
+// Outlook doesn't quote an earlier email, and puts a copy of its header above it instead. Nothing
+// below that is read, so it mustn't be confused with a range of dates, such as "From: 1 March".
 fn starts_earlier_email(lines: [Text]) -> Bool {
-  [first, second, ..] = lines else return false
-  split_label(first).0 == "from" and split_label(second).0 is "sent" | "date" | "to" | "subject"
+  header = lines[..lines.find_where(line => line.is_empty()) else lines.size]
+  sender = split_label(header[0]).1
+  is_date = sender.get(0) is some('0'..='9') and not sender.has('@')
+  not is_date and header.any(line => split_label(line).0 is "sent" | "date" | "subject")
 }
 
 // The label is in lower case, and is empty if the line has no colon.

@@ -42,6 +42,8 @@ test "an earlier email in a reply is left out" {
     "> Change order: b\n> Amount: 5",
     "\nOn Monday, Ann wrote:\n>> Cancel order: b",
     "\n-----Original Message-----\nFrom: Ann\nSent: Monday\n\nChange order: b\nAmount: 5",
+    "\nFrom: 3M <ann@3m.example>\nTo: Bob\nCc: Cy\nSubject: Orders\n\nCancel order: b",
+    "\nFrom: April Jones\nCc: Cy\nDate: 2027-01-04\n\nCancel order: b",
   )
   expect parse("Cancel order: a\n{earlier}") == [cancel("a")]
 }
@@ -69,6 +71,19 @@ expect problem("Cancel order: a\nEffective: 2027-02-31") == :bad_date
 expect problem("New order: a\nPayee: Acme\nAmount: 5") == :incomplete_order
 expect problem("Change order: a\nEffective: 2027-03-01") == :empty_change
 expect problem("Cancel order: a\nAmount: 5") == :cancel_with_terms
+
+test "a range of dates isn't taken for an earlier email's header" {
+  range = each(
+    "From: 2027-03-01\nTo: 2027-06-01",
+    "From: March\nTo: June",
+    "From: 1 March\nDate: 2027-03-01",
+    "From: 2027-03-01",
+  )
+  expect problem("Change order: a\nAmount: 5\n{range}\n\nCancel order: b") == :unknown_field
+  expect problem("Change order: a\nAmount: 5\n\n{range}\n\nCancel order: b") == :stray_from
+}
+
+expect problem("Cancel order: a\nFrom: Ann\nSent: Monday\n\nCancel order: b") == :unknown_field
 
 test "no text makes it panic" (reference: Text, value: Text, field: Field) {
   _ = problem("Change order: {reference}\n{field.name}: {value}")
