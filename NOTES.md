@@ -12,6 +12,9 @@
 5. **Is "every second Friday" fortnightly?** Yes. It isn't the second Friday of each month.
 6. **Who may amend or cancel an order?** Any sender, since staff choose which emails to save and a
    From header proves nothing. Each reminder names the sender of its latest instruction.
+7. **When is a line prose, and when is it a mistyped instruction?** It's refused if it looks like
+   one, as set out under "Other rules", which also refuses some honest prose. A request in a sentence,
+   such as "Please also stop the rent", is prose. It's passed over if the email has an instruction too.
 
 ## Rules that must always hold
 1. If a month lacks the day that I asked for, I'm reminded on its last day, and the next month goes
@@ -35,6 +38,10 @@
 - An effective date may be in the past.
 - An email that was saved twice counts once, and one that a mail program marked deleted is left out.
 - An email needs one sender, a Date header, undamaged plain text and at least one instruction.
+- Outside an instruction, a line is refused if it opens with Cancel, Change, Amend, a field's name,
+  words like `Stop order` or `Until 1 June`, or a date like 2027-04-01, unless it goes on with a wrapped
+  sentence. So is a `Label: value` line whose label is close to a heading or a field, or whose value
+  is such a date.
 - An earlier email starts at a `From:` line outside an instruction, if that doesn't give a date and
   its paragraph has a `Sent:`, `Date:` or `Subject:` line. Nothing below it is read. Any other
   `From:` line is refused.

@@ -59,6 +59,35 @@ test "every email that can't be used is reported" {
 
 expect book_of("").orders().is_empty()
 
+// Each way to drop, double or replace one character, swap it with the next, or break the line
+// there.
+fn slips(text: Str, at: Int) -> List<Text> {
+  (before, char, after) = (text[..at], text[at..at + 1], text[at + 1..])
+  var slipped =
+    ["", "{char}{char}", "x", " ", "\n{char}", "\n\n{char}"].map(typed => "{before}{typed}{after}")
+  if not after.is_empty() { slipped.push("{before}{after[..1]}{char}{after[1..]}") }
+  slipped
+}
+
+test "one slip in a cancellation's labels is refused, or else changes nothing" {
+  (above, label, below) = each(
+    ("", "Cancel order: ", "rent"),
+    ("Cancel order: rent\nEffective: 2027-04-01\n\n", "Cancel order: ", "rent"),
+    ("Cancel order: rent\n", "Effective: ", "2027-04-01"),
+  )
+  meant = last_day_after("{above}{label}{below}") else panic("it's cancelled")
+  for at in 0..label.size {
+    for slipped in slips(label, at) {
+      last_day = last_day_after("{above}{slipped}{below}") catch Rejected(_) { continue }
+      expect last_day == meant
+    }
+  }
+}
+
+fn last_day_after(body: Str) -> time.Date? {
+  book_of(rent() + saved_email("2 Jan 2027 09:00 +0000", body)).orders()[0].last_day()
+}
+
 // The model below replays a history on a paper calendar, which has a page for each day.
 const calendar_size = 200
 

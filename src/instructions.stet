@@ -11,6 +11,7 @@ import time { Date }
 import unicode
 import ./amount { Amount }
 import ./cadence { Cadence }
+import ./lookalikes
 
 pub data Instruction { reference: Text, effective: Date?, action: Action }
 
@@ -26,9 +27,9 @@ Mistake is Shown {
 }
 
 pub table Problem   | message: Str {
-  unknown_heading   | "expected New order, Change order or Cancel order"
+  unknown_heading   | "this looks like an instruction, which must begin with New order:, Change order: or Cancel order:"
   unknown_field     | "expected Payee, Amount, Schedule, Effective or a blank line"
-  stray_field       | "this must follow a New order, Change order or Cancel order line, with no blank line between"
+  stray_field       | "this looks like a Payee, Amount, Schedule or Effective line, which must follow a New order, Change order or Cancel order line with no blank line between"
   stray_from        | "this isn't the header of an earlier email, and a date belongs on an instruction's Effective line"
   repeated_field    | "the instruction already has this field"
   bad_name          | "expected a name, with no control characters"
@@ -74,10 +75,8 @@ pub fn parse(body: Str) -> List<Instruction> {
     } else if label == "from" {
       if starts_earlier_email(lines[at..]) { break }
       fail Mistake { line, problem: :stray_from }
-    } else if Field.from_name(label) is not none {
-      fail Mistake { line, problem: :stray_field }
-    } else if label.ends_with(" order") and not value.is_empty() {
-      fail Mistake { line, problem: :unknown_heading }
+    } else if lookalikes.classify(line, lines.get(at - 1) else "") is some(kind) {
+      fail Mistake { line, problem: if kind is :heading { :unknown_heading } else { :stray_field } }
     }
   }
 

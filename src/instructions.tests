@@ -72,6 +72,13 @@ expect problem("New order: a\nPayee: Acme\nAmount: 5") == :incomplete_order
 expect problem("Change order: a\nEffective: 2027-03-01") == :empty_change
 expect problem("Cancel order: a\nAmount: 5") == :cancel_with_terms
 
+test "a good instruction doesn't hide a bad paragraph" {
+  good = "Change order: paper\nAmount: 5"
+  heading = each("Cancel order rent", "Cancel: rent", "Cancel orders: rent")
+  expect problem(each("{good}\n\n{heading}", "{heading}\n\n{good}")) == :unknown_heading
+  expect problem("{good}\n\nEffective date: 2027-04-01") == :stray_field
+}
+
 test "a range of dates isn't taken for an earlier email's header" {
   range = each(
     "From: 2027-03-01\nTo: 2027-06-01",

@@ -104,6 +104,26 @@ test "an email that can't be used exits with 1, and leaves the reminders alone" 
   })
 }
 
+test "a paragraph that's nearly an instruction stops the run, even after a good one"
+    with scenarios {
+  with_tool(() => {
+    for rest in [
+      "\nCancel order rent",
+      "\nCancel: rent",
+      "\nCancel orders: rent",
+      "\nEffective date: 2027-04-01",
+      "From: 2027-03-01\nTo: 2027-06-01\n\nCancel order: rent",
+    ] {
+      body = "Change order: cover\nAmount: £310\n{rest}"
+      write_file("in", office_mail() + saved_email("7 Jan 2027 09:00 +0000", body))
+      result = run_command(january)
+      expect result.exit_code == 1 and result.stdout == "" and read_file("out") is none
+      line = rest.trim().lines()[0]
+      expect result.stderr.starts_with("reminders: email 4 (\"Orders\"): \"{line}\": ")
+    }
+  })
+}
+
 fn saved_subjects() -> List<Text> {
   file = read_file("out") else panic("the reminders were saved")
   mbox.parse(file).map(message => emails.subject(message.bytes))

@@ -1,0 +1,77 @@
+// Tells a line of prose from a part of an instruction that was written wrongly. It errs towards
+// refusing, since an email can be sent again, and a cancellation that's passed over goes unnoticed.
+
+import spelling
+import time { Date }
+import unicode
+
+pub type Lookalike = heading | field
+
+const verbs: List<Text> = ["cancel", "change", "amend"]
+
+const other_heading_words: List<Text> = [
+  "new", "stop", "cancelled", "cancellation", "amendment", "cancelorder",
+]
+
+const field_words: List<Text> = ["payee", "amount", "schedule", "effective"]
+const date_words: List<Text> = ["from", "to", "until", "date", "start", "starting", "end", "ending"]
+
+// Before a colon, more words than this are a sentence, and not a label.
+const max_label_words = 3
+
+// Mail programs wrap at about 70 columns, so a line shorter than this was ended on purpose.
+const min_wrapped_size = 50
+
+// `line` is outside any instruction, and `previous` is the line above it.
+pub fn classify(line: Str, previous: Str) -> Lookalike? {
+  (label, value) = line.cut(':')
+  if value is some(text) and not text.is_blank() and by_label(label, text.trim()) is some(kind) {
+    return kind
+  }
+
+  // Any word may land at the start of a line in the middle of a sentence.
+  is_wrapped = previous.size >= min_wrapped_size and line.get(0) is some('a'..='z')
+  if is_wrapped { none } else { by_opening(line) }
+}
+
+// Such as "Cancel orders: rent", "Cancle: rent" or "Date effective: 1 April".
+fn by_label(label: Str, value: Str) -> Lookalike? {
+  words = words_of(label)
+  if is_near(try words.last(), "order") { return :heading }
+  if words is [word] and is_heading_word(word) { return :heading }
+  if words.size > max_label_words { return none }
+
+  names_field = words.any(word => field_words.any(field => is_near(word, field)))
+  if names_field or starts_with_date(value) { :field } else { none }
+}
+
+// Such as "Cancel rent", "Cancle order rent", "Effective 1 April" or "Until 1 June".
+fn by_opening(line: Str) -> Lookalike? {
+  if starts_with_date(line) { return :field }
+
+  // This leaves out the number of an item in a list.
+  all_words = words_of(line)
+  words = all_words[(try all_words.find_where(word => not is_number(word)))..]
+  first = words[0]
+  second = words[1..].first_where(word => word != "standing") else ""
+  if verbs.has(first) or (is_heading_word(first) and is_near(second, "order")) { return :heading }
+  if field_words.has(first) or (date_words.has(first) and is_number(second)) { return :field }
+  none
+}
+
+// In lower case, and without bullets or other punctuation.
+fn words_of(text: Str) -> List<Text> {
+  words = unicode.split_where(text, c => not (unicode.is_letter(c) or c.is_digit()))
+  words.filter(word => not word.is_empty()).map(word => word.lower_ascii())
+}
+
+fn is_heading_word(word: Str) -> Bool {
+  verbs.any(verb => is_near(word, verb)) or other_heading_words.any(other => is_near(word, other))
+}
+
+// Allows for one letter that's added, dropped, wrong or swapped with the next.
+fn is_near(word: Str, intended: Str) -> Bool { spelling.distance(word, intended, 1) is not none }
+
+fn is_number(word: Str) -> Bool { word.get(0) is some('0'..='9') }
+
+fn starts_with_date(text: Str) -> Bool { Date.parse(text.first_bytes(10)) is not none }
