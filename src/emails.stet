@@ -12,6 +12,8 @@ pub type Unreadable =
   | bad_sender
   | bad_date
   | no_plain_text
+  | instruction_in_html
+  | joined_email
   | no_instruction
   | mistake(instructions.Mistake)
 
@@ -22,6 +24,8 @@ Unreadable is Shown {
       :bad_sender => "its From header doesn't name one sender"
       :bad_date => "its Date header is missing or unreadable"
       :no_plain_text => "it has no plain text, and HTML and attachments aren't read"
+      :instruction_in_html => "part of it is only in HTML, which isn't read, and has an instruction"
+      :joined_email => "its text has a Message-ID line, so another email may have been joined to it"
       :no_instruction =>
         "it has no New order, Change order or Cancel order line, outside quoted or forwarded text"
       :mistake(mistake) => "{mistake}"
@@ -32,6 +36,7 @@ Unreadable is Shown {
 pub fn parse(bytes: [u8]) -> Email {
   (message, problems) = mime.parse(bytes, mime.Limits {})
   if problems.first() is some(problem) { fail Unreadable.damaged("{problem}") }
+  if has_joined_email(message, bytes) { fail Unreadable.joined_email }
 
   sender = sender_of(message.headers) else fail Unreadable.bad_sender
   date =
@@ -57,12 +62,24 @@ fn sender_of(headers: mime.Headers) -> Text? {
   if mailbox.address.is_empty() { none } else { mailbox.address }
 }
 
+// An email that's added to the mbox without a separator line becomes the end of the one before it,
+// where it would pass for forwarded text, or come after the last part.
+fn has_joined_email(message: mime.Part, bytes: [u8]) -> Bool {
+  ending = bytes[message.parts.last()?.end else message.body_start..]
+  ending.split('\n').any(line => line.cut(':').0.equals_no_case_ascii("message-id"))
+}
+
 fn plain_text(message: mime.Part) -> Text {
-  parts =
-    message.body_parts("text/plain").filter(part => part.headers.content_type() == "text/plain")
+  shown = message.body_parts("text/plain")
+  parts = shown.filter(is_plain)
   if parts.is_empty() { fail Unreadable.no_plain_text }
+  if shown.any(part => not is_plain(part) and instructions.mentions_heading(part.text_lossy())) {
+    fail Unreadable.instruction_in_html
+  }
 
   // Lossy decoding could drop a digit or a currency sign.
   texts = parts.map(part => part.text_strict()) catch e { fail Unreadable.damaged("{e}") }
   texts.join("\n\n")
 }
+
+fn is_plain(part: mime.Part) -> Bool { part.headers.content_type() == "text/plain" }

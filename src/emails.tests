@@ -60,3 +60,21 @@ test "a forwarded instruction is refused, since its date isn't the email's" {
   forwarded = "---------- Forwarded message ---------\nFrom: Bob\nDate: Monday\n\nCancel order: a\n"
   expect parse("{sender}{date}\n{forwarded}") fails :no_instruction
 }
+
+fn plain_beside(html: Str) -> Text {
+  parts = "--b\n\nCancel order: a\n--b\nContent-Type: text/html\n\n{html}\n--b--"
+  mime_email("multipart/mixed; boundary=b", "7bit", parts)
+}
+
+test "an instruction in a part that's only HTML is refused, and a footer isn't" {
+  html = each("<p>Cancel order: b</p>", "<b>CHANGE&nbsp;ORDER</b>: b", "New\n  order: b")
+  expect parse(plain_beside(html)) fails :instruction_in_html
+  expect parse(plain_beside("<p>Registered in England</p>")).instructions.size == 1
+}
+
+test "an email that was joined to the one before it is refused" {
+  first = each("{sender}{date}\nCancel order: a\n", alternatives("--b--"))
+  second = "{sender}{date}Message-Id: <2@example.com>\n\nCancel order: b\n"
+  expect parse("{first}{each("", "\n", "\nFrom root\n")}{second}") fails :joined_email
+  expect parse(second).instructions.size == 1
+}

@@ -85,6 +85,12 @@ pub fn parse(body: Str) -> List<Instruction> {
   })
 }
 
+// Whether a heading's words are anywhere in some HTML, whose lines can't be told apart.
+pub fn mentions_heading(html: Str) -> Bool {
+  text = tidied(html.replace("&nbsp;", " ")).lower_ascii()
+  Heading.all.any(heading => text.contains(heading.label))
+}
+
 // The lines with their spaces tidied. A reply often carries an earlier instruction, which mustn't
 // be applied again, so quoted lines count as blank.
 fn unquoted_lines(body: Str) -> List<Text> {
