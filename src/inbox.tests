@@ -1,6 +1,5 @@
 import time
 import ./helpers { day, saved_email }
-import ./orders
 
 fn book_of(file: Str) -> Book {
   var inbox = Inbox()
@@ -86,70 +85,4 @@ test "one slip in a cancellation's labels is refused, or else changes nothing" {
 
 fn last_day_after(body: Str) -> time.Date? {
   book_of(rent() + saved_email("2 Jan 2027 09:00 +0000", body)).orders()[0].last_day()
-}
-
-// The model below replays a history on a paper calendar, which has a page for each day.
-const calendar_size = 200
-
-type Page = Int where 0 <= it < calendar_size
-type Pounds = Int where 1 <= it <= 999
-type Name = a | b
-type Edit = reprice(Pounds) | move_to(time.Day) | cancel
-data Step { name: Name, effective: Page, change: Edit }
-data Plan { month_day: Int = 31, pounds: Int = 100, is_cancelled: Bool = false }
-
-fn date_of(page: Int) -> time.Date { day("2027-12-01").plus_days(page) else panic("in range") }
-
-fn modeled(steps: [Step], name: Name) -> List<Text> {
-  var pages = List.filled(calendar_size, Plan {})
-  for step in steps.filter(step => step.name == name) {
-    for page in step.effective..calendar_size {
-      match step.change {
-        :reprice(pounds) => pages[page].pounds = pounds
-        :move_to(month_day) => pages[page].month_day = month_day
-        :cancel => if page > step.effective { pages[page].is_cancelled = true }
-      }
-    }
-  }
-
-  var due = List<Text>()
-  for page, plan in pages {
-    date = date_of(page)
-    is_short_month_end = date_of(page + 1).day == 1 and date.day < plan.month_day
-    if not plan.is_cancelled and (date.day == plan.month_day or is_short_month_end) {
-      due.push("{date} {plan.pounds}.00")
-    }
-  }
-
-  due
-}
-
-fn email_for(step: Step, number: Int) -> Text {
-  body = match step.change {
-    :reprice(pounds) => "Change order: {step.name}\nAmount: {pounds}"
-    :move_to(month_day) => "Change order: {step.name}\nSchedule: monthly on day {month_day}"
-    :cancel => "Cancel order: {step.name}"
-  }
-
-  sent = time.format_http(date_of(0).start_of_day() + 1s * number)
-  saved_email(sent, "{body}\nEffective: {date_of(step.effective)}")
-}
-
-test "any history agrees with the calendar, however its emails were saved" (
-  steps: List<Step>,
-  is_reversed: Bool,
-) {
-  terms = "Payee: Acme\nAmount: 100\nSchedule: monthly on the 31st\nEffective: 2027-12-01\n"
-  var saved: List<Text> = [
-    saved_email("1 Jan 2027 09:00 +0000", "New order: a\n{terms}New order: b\n{terms}"),
-  ]
-  for number, step in steps { saved.push(email_for(step, number)) }
-  if is_reversed { saved.reverse() }
-
-  horizon = orders.Horizon { first: date_of(0), last: date_of(calendar_size - 1) }
-  actual = book_of(saved.join("")).orders().map(order => {
-    order.reminders(horizon).map(reminder => "{reminder.date} {reminder.terms.amount}")
-  })
-
-  expect actual == [modeled(steps, :a), modeled(steps, :b)]
 }

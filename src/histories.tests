@@ -1,0 +1,246 @@
+// Replays generated emails on a paper calendar, which has a page for each day, and compares that
+// with the table and the mbox. The calendar is written from README.md and NOTES.md, and calls none
+// of the program's code.
+
+import time { Date }
+import zone
+import extra/mbox
+import extra/mime
+import ./helpers { day, saved_email }
+import ./inbox { Inbox }
+import ./letters
+import ./orders { Horizon }
+import ./report
+
+// From 2027-12-01, so it has a new year, a leap day and four quarters.
+const calendar_size = 370
+
+type Page = Int where 0 <= it < calendar_size
+type Pounds = Int where 1 <= it <= 999
+type Weekday = monday | tuesday | wednesday | thursday | friday | saturday | sunday
+type Name = a | b
+type Payee = acme | quire | safe
+
+table Frequency | is_by_weeks: Bool | interval: Int {
+  weekly        | true              | 1
+  fortnightly   | true              | 2
+  monthly       | false             | 1
+  quarterly     | false             | 3
+}
+
+// A schedule as it's written. Only the kind of day that suits the frequency is used.
+data Wording { frequency: Frequency, on: (Weekday, time.Day)?, start: Page? }
+
+data Opening { effective: Page?, wording: Wording }
+
+// A change with no payee or schedule gives an amount, so that it's never empty.
+type Edit = change(Payee?, Pounds?, Wording?) | restate(Pounds) | cancel
+
+type Delay = Int where 0 <= it <= 30
+data Step { days_later: Delay, name: Name, is_shouted: Bool, effective: Page?, change: Edit }
+type Steps = List<Step> where it.size <= 10
+
+// `day` is a weekday's number or a day of the month.
+data Plan { frequency: Frequency, day: Int, due_pages: List<Int> }
+data Entry { payee: Payee, pounds: Int, plan: Int, instructed: Int }
+data Calendar { start: Int, last: Int?, plans: List<Plan>, pages: List<Entry> }
+
+fn date_of(page: Int) -> Date { day("2027-12-01").plus_days(page) else panic("in range") }
+
+fn asked_day(wording: Wording) -> Int? {
+  (weekday, month_day) = try wording.on
+  if wording.frequency.is_by_weeks { Int(weekday) + 1 } else { month_day }
+}
+
+// Leafs through the calendar, and marks the first matching day and every nth one after it.
+fn plan_for(wording: Wording, effective: Int) -> Plan {
+  frequency = wording.frequency
+  start = wording.start else effective
+  own_day = if frequency.is_by_weeks { date_of(start).weekday() } else { date_of(start).day }
+  wanted = asked_day(wording) else own_day
+
+  var due_pages = List<Int>(), matches = 0
+  for page in start..calendar_size {
+    date = date_of(page)
+    is_match = if frequency.is_by_weeks {
+      date.weekday() == wanted
+    } else {
+      date.day == wanted or (date.day < wanted and date_of(page + 1).day == 1)
+    }
+
+    if not is_match { continue }
+    if matches % frequency.interval == 0 { due_pages.push(page) }
+    matches += 1
+  }
+
+  Plan { frequency, day: wanted, due_pages }
+}
+
+fn effective_page(given: Page?, wording: Wording?, sent: Int) -> Int {
+  if given is some(page) { return page }
+  if wording?.start is some(page) and page > sent { page } else { sent }
+}
+
+fn Calendar.new(opening: Opening, sent: Int) -> Calendar {
+  start = effective_page(opening.effective, opening.wording, sent)
+  entry = Entry { payee: :acme, pounds: 100, plan: 0, instructed: sent }
+  plans: List<Plan> = [plan_for(opening.wording, start)]
+  Calendar { start, last: none, plans, pages: List.filled(calendar_size, entry) }
+}
+
+fn Calendar.plan_on(self, page: Int) -> Int { @pages[max(page, @start)].plan }
+
+fn Calendar.choose_plan(edit self, wording: Wording, effective: Int) -> Int {
+  current = @plans[@plan_on(effective)]
+  is_same_day = asked_day(wording) is none or asked_day(wording) == current.day
+  if wording.start is none and wording.frequency == current.frequency and is_same_day {
+    return @plan_on(effective)
+  }
+
+  @plans.push(plan_for(wording, max(effective, @start)))
+  @plans.size - 1
+}
+
+// Writes the step on the calendar, and returns it as an instruction.
+fn Calendar.record(edit self, step: Step, sent: Int) -> Text {
+  name = if step.is_shouted { step.name.name.upper_ascii() } else { "{step.name}" }
+  heading = "order: {name}\n{effective_line(step.effective)}"
+  (payee, pounds, wording): (Payee?, Pounds?, Wording?) = match step.change {
+    :change(none, none, none) => (none, 1, none)
+    :change(payee, pounds, wording) => (payee, pounds, wording)
+    :restate(pounds) => {
+      frequency = @plans[@plan_on(step.effective else sent)].frequency
+      (none, pounds, Wording { frequency, on: none, start: none })
+    }
+    :cancel => {
+      page = step.effective else sent
+      @last = min(page, @last else page)
+      return "Cancel {heading}"
+    }
+  }
+
+  effective = effective_page(step.effective, wording, sent)
+  var plan: Int? = none, text = "Change {heading}"
+  if payee is some(given) { text.add("Payee: {given}\n") }
+  if pounds is some(given) { text.add("Amount: {given}\n") }
+  if wording is some(given) {
+    text.add(schedule_line(given))
+    plan = @choose_plan(given, effective)
+  }
+
+  for edit entry in @pages[effective..] {
+    entry = Entry {
+      payee: payee else entry.payee,
+      pounds: pounds else entry.pounds,
+      plan: plan else entry.plan,
+      instructed: sent,
+    }
+  }
+
+  text
+}
+
+fn Calendar.due_on(self, page: Int) -> Entry? {
+  entry = @pages[page]
+  is_live = @start <= page <= (@last else page)
+  if is_live and @plans[entry.plan].due_pages.has(page) { entry } else { none }
+}
+
+fn effective_line(page: Page?) -> Text { "Effective: {date_of(page else return "")}\n" }
+
+fn schedule_line(wording: Wording) -> Text {
+  var line = "Schedule: {wording.frequency}"
+  if wording.on is some((weekday, month_day)) {
+    line.add(if wording.frequency.is_by_weeks { " on {weekday}" } else { " on day {month_day}" })
+  }
+
+  if wording.start is some(page) { line.add(" from {date_of(page)}") }
+  "{line}\n"
+}
+
+// `number` keeps the emails of one day in order.
+fn email_on(page: Int, number: Int, body: Str) -> Text {
+  saved_email(time.format_http(date_of(page).start_of_day() + 1s * number), body)
+}
+
+fn expected_rows(calendars: [Calendar]) -> List<Text> {
+  var rows = List<Text>()
+  for name in Name.all {
+    calendar = calendars[Int(name)]
+    earlier_rows = rows.size
+    for page in 0..calendar_size {
+      entry = calendar.due_on(page) else continue
+      weekday = Weekday.all[date_of(page).weekday() - 1].name[..3]
+      rows.push("{name} {date_of(page)} {weekday} {entry.pounds}.00 {entry.payee}")
+    }
+
+    if calendar.last is some(page) { rows.push("{name} {date_of(page)} cancelled") }
+    if rows.size == earlier_rows { rows.push("{name} nothing due") }
+  }
+
+  rows
+}
+
+fn printed_rows(printed: Str) -> List<Text> {
+  rows = printed.lines().filter(line => not line.is_empty())[2..]
+  rows.map(row => row.words().list().join(" ").lower_ascii())
+}
+
+// Each letter as its date, its subject and the day of its latest instruction.
+fn expected_letters(calendars: [Calendar]) -> List<Text> {
+  var expected = List<Text>()
+  for page in 0..calendar_size {
+    for name in Name.all {
+      entry = calendars[Int(name)].due_on(page) else continue
+      subject = "Due {date_of(page)}: {entry.pounds}.00 to {entry.payee} ({name})"
+      expected.push("{date_of(page)} | {subject} | {date_of(entry.instructed)}.")
+    }
+  }
+
+  expected
+}
+
+fn written_letters(file: [u8]) -> List<Text> {
+  mbox.parse(file).map(message => {
+    letter = mime.parse(message.bytes, mime.Limits {}).0
+    dated = zone.parse_email_date(letter.headers.get_text("date") else "") else panic("it's dated")
+    subject = letter.headers.get_text("subject") else ""
+    "{dated.local_time().date} | {subject} | {letter.text_strict().words().last() else ""}"
+  })
+}
+
+test "any history agrees with the calendar, however its emails were saved" (
+  openings: [Opening; 2],
+  steps: Steps,
+  is_reversed: Bool,
+  is_saved_twice: Bool,
+) {
+  set_time_limit(120s)
+  var sent = 30, calendars = List<Calendar>(), first_body = ""
+  for name in Name.all {
+    opening = openings[Int(name)]
+    calendars.push(Calendar(opening, sent))
+    first_body.add("New order: {name}\nPayee: acme\nAmount: 100\n")
+    first_body.add("{schedule_line(opening.wording)}{effective_line(opening.effective)}")
+  }
+
+  var emails: List<Text> = [email_on(sent, 0, first_body)]
+  for step in steps {
+    sent += step.days_later
+    emails.push(email_on(sent, emails.size, calendars[Int(step.name)].record(step, sent)))
+  }
+
+  if is_reversed { emails.reverse() }
+  var saved = Inbox()
+  for message in mbox.parse(emails.join("").repeat(if is_saved_twice { 2 } else { 1 })) {
+    saved.add(message)
+  }
+
+  all_orders = saved.book().orders()
+  horizon = Horizon { first: date_of(0), last: date_of(calendar_size - 1) }
+  expect printed_rows(report.table_of(all_orders, horizon)) == expected_rows(calendars)
+
+  var file = List<u8>()
+  letters.write_mbox(all_orders, horizon, zone.Zone.new_utc(), bytes => file.extend(bytes))
+  expect written_letters(file) == expected_letters(calendars)
+}
