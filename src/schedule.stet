@@ -85,3 +85,62 @@ pub proof fn weeks_stay_in_step(
   claim Schedule { start, rhythm: :weeks(interval, weekday) }.falls_on(later)
     == ((time.epoch_day(later) - time.epoch_day(paid)) % (7 * interval) == 0)
 }
+
+// Whether a date is the kind of day that was asked for, whatever the interval.
+pub spec fn is_requested_day(rhythm: Rhythm, date: Date) -> Bool {
+  match rhythm {
+    :weeks(_, weekday) => date.weekday() == weekday
+    :months(_, day) => date.day == min(day, time.month_length(date.year, date.month))
+  }
+}
+
+// The first payment is on the first requested day from the start on.
+pub proof fn pays_first_on_first_requested_day(schedule: Schedule, first: Date) {
+  require schedule.start <= first, is_requested_day(schedule.rhythm, first)
+  require every date: Date {
+    if schedule.start <= date < first { not is_requested_day(schedule.rhythm, date) }
+  }
+
+  claim schedule.falls_on(first)
+  claim every date: Date {
+    if date < first { not schedule.falls_on(date) }
+  }
+
+  near = nearest_requested_day(schedule)
+  prove first <= near
+}
+
+// No schedule keeps its payee waiting: it pays within its first week, or its first 31 days. That
+// leaves out one that starts as the calendar ends.
+pub proof fn pays_soon_after_start(schedule: Schedule) {
+  require schedule.start.year < 9999
+
+  claim any date: Date {
+    schedule.falls_on(date)
+      and time.days_between(schedule.start, date)
+        < if schedule.rhythm is :weeks(_, _) { 7 } else { 31 }
+  }
+
+  near = nearest_requested_day(schedule)
+  prove schedule.falls_on(near)
+}
+
+spec fn nearest_requested_day(schedule: Schedule) -> Date {
+  start = schedule.start
+  match schedule.rhythm {
+    :weeks(_, weekday) =>
+      time.date_of_epoch_day(time.epoch_day(start) + (weekday + 7 - start.weekday()) % 7)
+    :months(_, day) => {
+      (year, month) = if start.day <= day {
+        (start.year, start.month)
+      } else if start.month < 12 {
+        (start.year, start.month + 1)
+      } else {
+        (start.year + 1, 1)
+      }
+
+      Date.of(year, month, min(day, time.month_length(year, month)))
+        else Date { year: 9999, month: 12, day: 31 }
+    }
+  }
+}
