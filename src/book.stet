@@ -3,8 +3,8 @@
 import time { Date }
 import unicode
 import ./cadence { Cadence }
-import ./instructions { Instruction }
-import ./orders { Amendment, Order, Source, Terms }
+import ./instructions { Changes, Instruction }
+import ./orders { Amendment, Order, Reminder, Source, Terms }
 import ./schedule { Schedule }
 
 // The keys are references, with differences of case taken out.
@@ -28,6 +28,29 @@ pub fn Book.orders(self) -> List<Order> { @by_key.values() }
 
 // Instructions have to be applied in the order that they were sent.
 pub fn Book.apply(edit self, instruction: Instruction, source: Source) {
+  spec name = unicode.name_key(instruction.reference)
+  spec day = takes_effect(instruction, source.sent)
+
+  // A new order needs a free name, and anything else needs an order. Nothing else is refused.
+  claim fails == ((instruction.action is :open(_, _, _)) == (old @by_key).has(name))
+  claim if fails { identical(self, old self) }
+
+  // The other orders are left alone.
+  claim every other: Text {
+    other == name or @by_key.get(other) == (old @by_key).get(other)
+  }
+
+  // The order that it names gets what it asks for, from its own effective date.
+  claim if succeeds {
+    @by_key.get(name) is some(order) and match instruction.action {
+      :open(payee, amount, cadence) => order.reference == instruction.reference
+        and is_opened(order, day, Terms { payee, amount, schedule: cadence.schedule(day), source })
+      :change(changes) =>
+        (old @by_key).get(name) is some(was) and is_changed(was, order, day, changes, source)
+      :cancel => (old @by_key).get(name) is some(was) and is_cancelled(was, order, day)
+    }
+  }
+
   reference = instruction.reference
   key = unicode.name_key(reference)
   effective = effective_date(instruction, source.sent)
@@ -71,4 +94,73 @@ fn changed_schedule(order: Order, cadence: Cadence, effective: Date) -> Schedule
   start = max(effective, order.start)
   current = order.terms_on(start).schedule
   if cadence.restates(current.rhythm) { current } else { cadence.schedule(start) }
+}
+
+// What follows says what an instruction means, for the claims of `Book.apply`.
+
+pub spec fn takes_effect(instruction: Instruction, sent: Date) -> Date {
+  if instruction.effective is some(given) { return given }
+  match instruction.action {
+    :open(_, _, cadence) if cadence.start is some(start) and start > sent => start
+    :change(changes) if changes.cadence?.start is some(start) and start > sent => start
+    else => sent
+  }
+}
+
+spec fn is_opened(order: Order, effective: Date, terms: Terms) -> Bool {
+  order.start == effective and order.cancellations.is_empty() and every date: Date {
+    order.reminder_on(date)
+      == if date >= effective and terms.schedule.falls_on(date) {
+        Reminder { date, terms }
+      } else {
+        none
+      }
+  }
+}
+
+spec fn is_cancelled(was: Order, now: Order, effective: Date) -> Bool {
+  now.reference == was.reference
+    and now.start == was.start
+    and now.cancellations == was.cancellations + [effective]
+    and every date: Date {
+      now.terms_on(date) == was.terms_on(date)
+        and now.reminder_on(date) == if date > effective { none } else { was.reminder_on(date) }
+    }
+}
+
+spec fn is_changed(
+  was: Order,
+  now: Order,
+  effective: Date,
+  changes: Changes,
+  source: Source,
+) -> Bool {
+  now.reference == was.reference
+    and now.start == was.start
+    and now.cancellations == was.cancellations
+    and every date: Date {
+      if date < effective {
+        now.terms_on(date) == was.terms_on(date) and now.reminder_on(date) == was.reminder_on(date)
+      } else {
+        now.terms_on(date) == Terms {
+          payee: changes.payee else was.terms_on(date).payee,
+          amount: changes.amount else was.terms_on(date).amount,
+          schedule: if changes.cadence is some(cadence) {
+            schedule_after(was, cadence, effective)
+          } else {
+            was.terms_on(date).schedule
+          },
+          source,
+        }
+      }
+    }
+}
+
+// A schedule that's only repeated keeps its dates. Any other starts afresh, once the order has
+// begun.
+spec fn schedule_after(was: Order, cadence: Cadence, effective: Date) -> Schedule {
+  first_day = if effective < was.start { was.start } else { effective }
+  in_effect = was.terms_on(first_day).schedule
+  is_repeated = cadence.start is none and cadence.describes(in_effect.rhythm)
+  if is_repeated { in_effect } else { cadence.schedule(first_day) }
 }

@@ -27,8 +27,25 @@ pub fn Cadence.parse(text: Str) -> Cadence? {
   }
 }
 
+// Whether the rhythm has the interval that was written, and the day too if there was one.
+pub spec fn Cadence.describes(self, rhythm: Rhythm) -> Bool {
+  match rhythm {
+    :weeks(interval, day) => @repeat == :weeks(interval, day) or @repeat == :weeks(interval, none)
+    :months(interval, day) =>
+      @repeat == :months(interval, day) or @repeat == :months(interval, none)
+  }
+}
+
 // Starts on the date after "from", or else on `effective`. A day that was left out is that date's.
 pub fn Cadence.schedule(self, effective: Date) -> Schedule {
+  claim result.start == (@start else effective)
+  claim @describes(result.rhythm)
+  claim match @repeat {
+    :weeks(interval, none) => result.rhythm == :weeks(interval, result.start.weekday())
+    :months(interval, none) => result.rhythm == :months(interval, result.start.day)
+    else => true
+  }
+
   start = @start else effective
   rhythm: Rhythm = match @repeat {
     :weeks(interval, weekday) => :weeks(interval, weekday else start.weekday())
@@ -41,6 +58,8 @@ pub fn Cadence.schedule(self, effective: Date) -> Schedule {
 // Whether these words only repeat what an order already does. Starting afresh then would move a
 // fortnightly or quarterly payment, when the sender only meant to change its amount.
 pub fn Cadence.restates(self, current: Rhythm) -> Bool {
+  claim result == (@start is none and @describes(current))
+
   @start is none and match (@repeat, current) {
     (:weeks(interval, day), :weeks(old_interval, old_day)) =>
       interval == old_interval and (day else old_day) == old_day

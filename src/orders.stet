@@ -27,11 +27,11 @@ pub type Order {
   pub readonly start: Date,
   original: Terms,
   amendments: List<Amendment> = [],  // in the order that they were sent
-  cancellations: List<Date> = [],
+  pub readonly cancellations: List<Date> = [],
 }
 
 pub fn Order.new(reference: Str, start: Date, take terms: Terms) -> Order {
-  claim result.start == start and result.cancellations.is_empty()
+  claim result.reference == reference and result.start == start and result.cancellations.is_empty()
   claim every date: Date { result.terms_on(date) == terms }
 
   Order { reference, start, original: terms }
@@ -49,6 +49,7 @@ pub fn Order.amend(edit self, take amendment: Amendment) {
       @terms_on(date).payee == (amendment.payee else (old self).terms_on(date).payee)
         and @terms_on(date).amount == (amendment.amount else (old self).terms_on(date).amount)
         and @terms_on(date).schedule == (amendment.schedule else (old self).terms_on(date).schedule)
+        and @terms_on(date).source == amendment.source
     }
   }
 
@@ -70,7 +71,14 @@ pub fn Order.cancel(edit self, effective: Date) {
 }
 
 // The effective date of the earliest cancellation, which is the one that counts.
-pub fn Order.last_day(self) -> Date? { @cancellations.min() }
+pub fn Order.last_day(self) -> Date? {
+  claim (result is none) == @cancellations.is_empty()
+  claim if result is some(last) {
+    @cancellations.has(last) and every effective in @cancellations { last <= effective }
+  }
+
+  @cancellations.min()
+}
 
 // Each term comes from the last amendment that gives it and has taken effect.
 pub fn Order.terms_on(self, date: Date) -> Terms {
@@ -91,7 +99,7 @@ fn Order.schedule_on(self, date: Date) -> Schedule {
 }
 
 // Asking about each date once is what keeps an old and a new schedule from both claiming it.
-fn Order.reminder_on(self, date: Date) -> Reminder? {
+pub fn Order.reminder_on(self, date: Date) -> Reminder? {
   // A live order is due just when the schedule in effect says so, and on the terms in effect.
   claim (result is not none)
     == (@start <= date
