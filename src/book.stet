@@ -9,6 +9,13 @@ import ./schedule { Schedule }
 
 // The keys are references, with differences of case taken out.
 pub type Book { by_key: Map<Text, Order> = Map() }
+  // No order is dropped, and a cancellation is final.
+  claim every method {
+    every key, was in old @by_key {
+      @by_key.get(key) is some(order)
+        and every effective in was.cancellations { order.cancellations.has(effective) }
+    }
+  }
 
 pub type Conflict = reference_in_use(Text) | unknown_order(Text)
 
@@ -21,10 +28,30 @@ Conflict is Shown {
   }
 }
 
-pub fn Book.new() -> Book { Book {} }
+pub fn Book.new() -> Book {
+  claim result.by_key.is_empty()
+
+  Book {}
+}
 
 // In the order that they were set up.
-pub fn Book.orders(self) -> List<Order> { @by_key.values() }
+pub fn Book.orders(self) -> List<Order> {
+  claim result.size == @by_key.size and every _, order in @by_key { result.has(order) }
+
+  @by_key.values()
+}
+
+pub spec fn Book.order_called(self, reference: Str) -> Order? {
+  @by_key.get(unicode.name_key(reference))
+}
+
+// The order is in the book, and if this cancels it, so is that.
+pub spec fn Book.honors(self, instruction: Instruction, sent: Date) -> Bool {
+  @order_called(instruction.reference) is some(order)
+    and if instruction.action is :cancel {
+      order.cancellations.has(instruction.effective else sent)
+    }
+}
 
 // Instructions have to be applied in the order that they were sent.
 pub fn Book.apply(edit self, instruction: Instruction, source: Source) {
