@@ -4,6 +4,8 @@ import time { Date }
 import extra/mbox
 import ./book { Book }
 import ./emails { Email }
+import ./instructions { Instruction }
+import ./orders { Source }
 
 // Where to find an email in a mail program. `number` counts from 1, and leaves out deleted emails.
 pub data Label { number: Int, subject: Text }
@@ -60,7 +62,16 @@ fn Inbox.add_email(edit self, bytes: [u8]) {
 // There's no book unless every email was understood, since the one that wasn't may be a
 // cancellation.
 pub fn Inbox.book(self) -> Book {
-  claim if succeeds { @complaints.is_empty() }
+  claim succeeds == (@complaints.is_empty() and not Book.apply failed _)
+
+  // The emails are applied in the order that they were sent.
+  claim before apply_all(entries, _) {
+    is_permutation(entries, @entries) and every i in 0..entries.size {
+      every j in 0..i { entries[j].email.sent_at <= entries[i].email.sent_at }
+    }
+  }
+
+  claim if succeeds { last apply_all returned book and identical(result, book) }
 
   // Whatever else was sent, and in whatever order, a cancelled order has no later reminder.
   claim if succeeds {
@@ -76,35 +87,71 @@ pub fn Inbox.book(self) -> Book {
     }
   }
 
-  var book = Book(), complaints = @complaints
-  in_order = @entries.sorted_by(entry => entry.email.sent_at)
-  for done, entry in in_order {
-    invariant if complaints.is_empty() {
-      every earlier in in_order[..done] {
-        every each in earlier.email.instructions { book.honors(each, earlier.email.source.sent) }
-      }
-    }
+  var complaints = @complaints
+  book = apply_all(@entries.sorted_by(entry => entry.email.sent_at), edit complaints)
+  if not complaints.is_empty() {
+    fail Rejected { complaints: complaints.sorted_by(complaint => complaint.label.number) }
+  }
+
+  book
+}
+
+fn apply_all(entries: [Entry], edit complaints: List<Complaint>) -> Book {
+  // Each instruction is applied once, in turn, as coming from its own email.
+  claim before Book.apply(_, instruction, source) {
+    instructions_of(entries).get(Book.apply.calls.size) == (instruction, source)
+  }
+
+  claim Book.apply.calls.size == instructions_of(entries).size
+
+  claim complaints.is_empty() == ((old complaints).is_empty() and not Book.apply failed _)
+  claim if complaints.is_empty() { honors_all(result, entries) }
+
+  var book = Book()
+  for done, entry in entries {
+    invariant Book.apply.calls.size == instructions_of(entries[..done]).size
+    invariant complaints.is_empty() == ((old complaints).is_empty() and not Book.apply failed _)
+    invariant if complaints.is_empty() { honors_all(book, entries[..done]) }
 
     for at, instruction in entry.email.instructions {
-      invariant if complaints.is_empty() {
-        every earlier in in_order[..done] {
-          every each in earlier.email.instructions { book.honors(each, earlier.email.source.sent) }
-        }
-      }
-
+      invariant Book.apply.calls.size == instructions_of(entries[..done]).size + at
+      invariant complaints.is_empty() == ((old complaints).is_empty() and not Book.apply failed _)
+      invariant if complaints.is_empty() { honors_all(book, entries[..done]) }
       invariant if complaints.is_empty() {
         every each in entry.email.instructions[..at] { book.honors(each, entry.email.source.sent) }
       }
 
+      proof finds_instruction(entries, done, at)
       book.apply(instruction, entry.email.source) catch conflict {
         complaints.push(Complaint { label: entry.label, reason: "{conflict}" })
       }
     }
   }
 
-  if not complaints.is_empty() {
-    fail Rejected { complaints: complaints.sorted_by(complaint => complaint.label.number) }
-  }
-
   book
+}
+
+spec fn honors_all(book: Book, entries: [Entry]) -> Bool {
+  every entry in entries {
+    every instruction in entry.email.instructions {
+      book.honors(instruction, entry.email.source.sent)
+    }
+  }
+}
+
+spec fn instructions_of(entries: [Entry]) -> [(Instruction, Source)] {
+  entries.flat_map(entry => entry.email.instructions.map(each => (each, entry.email.source)))
+}
+
+proof fn finds_instruction(entries: [Entry], done: Int, at: Int) {
+  require 0 <= done < entries.size, 0 <= at < entries[done].email.instructions.size
+
+  claim instructions_of(entries).get(instructions_of(entries[..done]).size + at)
+    == (entries[done].email.instructions[at], entries[done].email.source)
+
+  if done + 1 < entries.size {
+    shorter = entries[..entries.size - 1]
+    finds_instruction(shorter, done, at)
+    prove shorter[..done] == entries[..done]
+  }
 }
