@@ -16,17 +16,44 @@ const order_header = "X-Standing-Order"
 
 // Passes `add` the mbox a message at a time, with all the orders' reminders in date order.
 pub fn write_mbox<E>(all_orders: [Order], horizon: Horizon, office: Zone, add: fn([u8]) fails E) {
+  for (reference, reminder) in merged(all_orders, horizon) {
+    var bytes = List<u8>()
+    mbox.write(compose(reference, reminder, office), edit bytes)
+    add(bytes)
+  }
+}
+
+// All the orders' reminders, each beside its order's reference.
+fn merged(all_orders: [Order], horizon: Horizon) -> List<(Str, Reminder)> {
+  claim every i in 0..result.size {
+    every j in 0..i { result[j].1.date <= result[i].1.date }
+  }
+
+  // Every payment that's due within the horizon is there, and nothing else is.
+  claim every order in all_orders {
+    every date: Date {
+      if horizon.first <= date <= horizon.last and order.reminder_on(date) is some(reminder) {
+        result.has((order.reference, reminder))
+      }
+    }
+  }
+
+  claim every (reference, reminder) in result {
+    horizon.first <= reminder.date <= horizon.last and any order in all_orders {
+      order.reference == reference and order.reminder_on(reminder.date) == reminder
+    }
+  }
+
+  // None is there twice.
+  claim result.size == all_orders.flat_map(order => order.reminders(horizon)).size
+
   var due = List<(Str, Reminder)>()
   for order in all_orders {
     for reminder in order.reminders(horizon) { due.push((order.reference, reminder)) }
   }
 
   due.sort_by(((_, reminder)) => reminder.date)
-  for (reference, reminder) in due {
-    var bytes = List<u8>()
-    mbox.write(compose(reference, reminder, office), edit bytes)
-    add(bytes)
-  }
+  due
 }
 
 // Whether this program wrote the message. A reply to a reminder, or a forwarded one, doesn't count.
