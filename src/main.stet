@@ -80,6 +80,8 @@ fn choose_horizon(options: Options, today: Date) -> Horizon {
 }
 
 fn read_book(file: cli.File) -> Book {
+  claim if succeeds { last Inbox.book returned book and identical(result, book) }
+
   saved = read_inbox(file.path()) catch e {
     fail Failure.cannot_start(match e {
       io.Error(cause) => "{file.text()}: {cause.reason}"

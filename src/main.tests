@@ -158,6 +158,32 @@ test "a file that holds anything but reminders is never replaced" with scenarios
   })
 }
 
+test "a reply to a reminder, or a forwarded one, counts as other mail" with scenarios {
+  with_tool(() => {
+    expect run_command(january).exit_code == 0
+    reminders = read_file("out") else panic("the reminders were saved")
+    reminder = mbox.parse(reminders)[0].bytes.utf8_lossy()
+    for headers in ["", "Content-Type: message/rfc822\n", "X-Status: D\n"] {
+      other = saved_email("9 Jan 2027 09:00 +0000", reminder, headers)
+      for contents in [other + reminders, reminders + other + reminders] {
+        write_file("out", contents)
+        expect run_command(january)
+          == refusal(3, "out holds something other than reminders, so it wasn't replaced")
+        expect read_file("out") == contents
+      }
+    }
+  })
+}
+
+test "reminders that a mail program has marked are still replaced" with scenarios {
+  with_tool(() => {
+    expect run_command(january).exit_code == 0
+    reminders = read_file("out") else panic("the reminders were saved")
+    write_file("out", reminders.replace("\nSubject:", "\nStatus: RO\nSubject:"))
+    expect run_command(january).exit_code == 0 and read_file("out") == reminders
+  })
+}
+
 test "whatever fails, the reminders are the old ones or the new ones" with scenarios {
   with_tool(() => {
     expect run_command(january).exit_code == 0
