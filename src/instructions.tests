@@ -92,6 +92,45 @@ test "a range of dates isn't taken for an earlier email's header" {
 
 expect problem("Cancel order: a\nFrom: Ann\nSent: Monday\n\nCancel order: b") == :unknown_field
 
+// `has_meaning` is whether a sender would expect the line to be acted on.
+table Line      | text: Str                    | has_meaning: Bool {
+  blank         | ""                           | false
+  prose         | "Thanks, Ann"                | false
+  quoted        | "> Cancel order: old"        | false
+  cancel        | "Cancel order: a"            | true
+  change        | "Change order: b"            | true
+  amount        | "Amount: 5"                  | true
+  effective     | "Effective: 2027-04-01"      | true
+  loose_heading | "Cancel order c"             | true
+  loose_field   | "Effective date: 2027-05-01" | true
+  range_start   | "From: 2027-03-01"           | true
+  range_end     | "To: 2027-06-01"             | true
+  dated         | "Date: 2027-07-01"           | true
+}
+
+fn written_out(instruction: Instruction) -> List<Line> {
+  var lines: List<Line> = if instruction.action is :cancel { [:cancel] } else { [:change, :amount] }
+  if instruction.effective is not none { lines.push(:effective) }
+  lines
+}
+
+test "in any short email that's accepted, every line with a meaning is acted on" {
+  var accepted = 0
+  for lines in all_emails(4) {
+    found = parse(lines.map(line => line.text).join("\n")) catch _ { continue }
+    accepted += 1
+    expect found.flat_map(written_out).sorted_by(line => Int(line))
+      == lines.filter(line => line.has_meaning).sorted_by(line => Int(line))
+  }
+
+  expect accepted > 3.pow(4)  // There are that many with no meaning at all.
+}
+
+fn all_emails(size: Int) -> List<List<Line>> {
+  if size == 0 { return [[]] }
+  all_emails(size - 1).flat_map(above => Line.all.map(line => above + [line]))
+}
+
 test "no text makes it panic" (reference: Text, value: Text, field: Field) {
   _ = problem("Change order: {reference}\n{field.name}: {value}")
 }
