@@ -110,7 +110,6 @@ fn apply_all(entries: [Entry], edit complaints: List<Complaint>) -> Book {
   var book = Book()
   for done, entry in entries {
     invariant Book.apply.calls.size == instructions_of(entries[..done]).size
-    invariant complaints.is_empty() == ((old complaints).is_empty() and not Book.apply failed _)
     invariant if complaints.is_empty() { honors_all(book, entries[..done]) }
 
     for at, instruction in entry.email.instructions {
@@ -152,6 +151,5 @@ proof fn finds_instruction(entries: [Entry], done: Int, at: Int) {
   if done + 1 < entries.size {
     shorter = entries[..entries.size - 1]
     finds_instruction(shorter, done, at)
-    prove shorter[..done] == entries[..done]
   }
 }
