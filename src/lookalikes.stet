@@ -1,7 +1,6 @@
 // Tells a line of prose from a part of an instruction that was written wrongly. It errs towards
 // refusing, since an email can be sent again, and a cancellation that's passed over goes unnoticed.
 
-import spelling
 import time { Date }
 import unicode
 
@@ -70,7 +69,15 @@ fn is_heading_word(word: Str) -> Bool {
 }
 
 // Allows for one letter that's added, dropped, wrong or swapped with the next.
-fn is_near(word: Str, intended: Str) -> Bool { spelling.distance(word, intended, 1) is not none }
+fn is_near(word: [u8], intended: [u8]) -> Bool {
+  var at = 0
+  while at < word.size and word.get(at) == intended.get(at) { at += 1 }
+  (typed, meant) = (word[at..], intended[at..])
+  if typed.is_empty() or meant.is_empty() { return typed.size + meant.size <= 1 }
+
+  is_swap = typed.get(1) == meant[0] and meant.get(1) == typed[0] and typed[2..] == meant[2..]
+  is_swap or typed[1..] == meant or typed == meant[1..] or typed[1..] == meant[1..]
+}
 
 fn is_number(word: Str) -> Bool { word.get(0) is some('0'..='9') }
 

@@ -76,4 +76,12 @@ test "a sentence may wrap at any word, but a label still counts" {
   expect classify(each("Cancel order rent", "cancel: rent"), previous) == :heading
 }
 
+test "a word is near another if one slip parts them" {
+  expect is_near(
+    each("order", "orders", "border", "orde", "oder", "older", "roder", "ordre"),
+    "order",
+  )
+  expect not is_near(each("", "ord", "ordered", "borders", "elder", "rodre", "odrers"), "order")
+}
+
 test "no text makes it panic" (line: Text, previous: Text) { _ = classify(line, previous) }
