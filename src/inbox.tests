@@ -86,3 +86,17 @@ test "one slip in a cancellation's labels is refused, or else changes nothing" {
 fn last_day_after(body: Str) -> time.Date? {
   book_of(rent() + saved_email("2 Jan 2027 09:00 +0000", body)).orders()[0].last_day()
 }
+
+test "a reply doesn't bring back the amount in its unquoted copy of an earlier email" {
+  introduction = each(
+    "On Saturday, January 2, 2027, 09:00:00 AM GMT, Ann <ann@example.com> wrote:",
+    "*From:* Ann\n*Sent:* Saturday, January 2, 2027 9:00 AM\n*Subject:* Orders",
+    "Von: Ann\nGesendet: Samstag, 2. Januar 2027 09:00\nBetreff: Orders",
+  )
+  earlier = new_amount("2 Jan 2027 09:00 +0000", "910")
+  reply =
+    new_amount("3 Jan 2027 09:00 +0000", "920\n\n{introduction}\n\nChange order: rent\nAmount: 910")
+  expect book_of(rent() + earlier + reply) fails Rejected {
+    complaints: [Complaint { label: Label { number: 3, .. }, .. }],
+  }
+}
