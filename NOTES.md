@@ -45,8 +45,11 @@
   sentence. So is a `Label: value` line whose label is close to a heading or a field, or whose value
   is such a date.
 - An earlier email starts at a `From:` line outside an instruction, if that doesn't give a date and
-  its paragraph has a `Sent:`, `Date:` or `Subject:` line. Nothing below it is read. Any other
+  a `Sent:`, `Date:` or `Subject:` line follows in its paragraph. Nothing below it is read. Any other
   `From:` line is refused.
+- An instruction is refused if it's below any other line that seems to introduce an earlier email,
+  unless `>` quoting comes straight after that line. Such a line ends in `wrote:`, says "original
+  message" or "forwarded message", or has a date or a year along with a time or an `<address>`.
 - An amount is above zero, with at most two decimal places. `1,25` and `1.250` are refused as
   unclear. A change replaces the currency along with the number.
 - A name or a payee has to be visible, and can't hold control characters. Byte-order marks and

@@ -12,6 +12,7 @@ import unicode
 import ./amount { Amount }
 import ./cadence { Cadence }
 import ./lookalikes
+import ./replies
 
 pub data Instruction { reference: Text, effective: Date?, action: Action }
 
@@ -31,6 +32,7 @@ pub table Problem   | message: Str {
   unknown_field     | "expected Payee, Amount, Schedule, Effective or a blank line"
   stray_field       | "this looks like a Payee, Amount, Schedule or Effective line, which must follow a New order, Change order or Cancel order line with no blank line between"
   stray_from        | "this isn't the header of an earlier email, and a date belongs on an instruction's Effective line"
+  unquoted_copy     | "this seems to begin an earlier email with no > marks, so the instruction below it may be an old one"
   repeated_field    | "the instruction already has this field"
   bad_name          | "expected a name, with no control characters"
   bad_amount        | "expected an amount above zero, such as GBP 1,250.00"
@@ -60,11 +62,17 @@ type Draft {
 }
 
 pub fn parse(body: Str) -> List<Instruction> {
-  lines = unquoted_lines(body)
+  all_lines = body.lines().map(tidied)
+  copy_start = replies.find_unquoted_copy(all_lines)
+  lines = without_quotes(all_lines)
   var drafts = List<Draft>(), is_in_paragraph = false
   for at, line in lines {
     (label, value) = split_label(line)
     if heading_for(label) is some(heading) {
+      if copy_start is some(start) and start < at {
+        fail Mistake { line: lines[start], problem: :unquoted_copy }
+      }
+
       reference = parse_name(value) else fail Mistake { line, problem: :bad_name }
       drafts.push(Draft { first_line: line, heading, reference })
       is_in_paragraph = true
@@ -91,12 +99,10 @@ pub fn mentions_heading(html: Str) -> Bool {
   Heading.all.any(heading => text.contains(heading.label))
 }
 
-// The lines with their spaces tidied. A reply often carries an earlier instruction, which mustn't
-// be applied again, so quoted lines count as blank.
-fn unquoted_lines(body: Str) -> List<Text> {
-  body.lines()
-    .map(tidied)
-    .map(line => if line.starts_with(">") or line == "--" { "" } else { line })
+// A reply often carries an earlier instruction, which mustn't be applied again, so quoted lines
+// count as blank.
+fn without_quotes(lines: [Text]) -> List<Text> {
+  lines.map(line => if replies.is_quoted(line) or line == "--" { "" } else { line })
 }
 
 // Pasted text often brings a byte-order mark or a zero-width space, which nobody can see to remove.

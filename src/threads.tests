@@ -56,3 +56,8 @@ test "a reply that quotes with > is read, whether it's above the quote or below"
   reply = Reply { client, stamp: each(Stamp.all), is_quoted: true, is_on_top: each(true, false) }
   expect names_in(reply.body("Cancel order: new", "Cancel order: old")) == ["new"]
 }
+
+test "a quote inside an unquoted copy doesn't vouch for the copy" {
+  body = "---- On 2 Jan 2027 09:00 Ann wrote ---\nBob wrote:\n> Hello\n\nCancel order: old"
+  expect names_in(body) fails instructions.Mistake { problem: :unquoted_copy, .. }
+}
