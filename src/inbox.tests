@@ -100,3 +100,11 @@ test "a reply doesn't bring back the amount in its unquoted copy of an earlier e
     complaints: [Complaint { label: Label { number: 3, .. }, .. }],
   }
 }
+
+test "June's rise isn't lost when an email lists it before March's" {
+  june = "Change order: rent\nAmount: 1400\nEffective: 2027-06-01"
+  march = "Change order: rent\nAmount: 1300\nEffective: 2027-03-01"
+  expect book_of(
+    rent() + saved_email("2 Jan 2027 09:00 +0000", "{june}\n\n{march}")
+  ) fails Rejected { complaints: [Complaint { label: Label { number: 2, .. }, .. }] }
+}
