@@ -108,3 +108,46 @@ test "June's rise isn't lost when an email lists it before March's" {
     rent() + saved_email("2 Jan 2027 09:00 +0000", "{june}\n\n{march}")
   ) fails Rejected { complaints: [Complaint { label: Label { number: 2, .. }, .. }] }
 }
+
+type Term = payee | amount | schedule
+type Month = Int where 1 <= it <= 4
+
+// With no month, it takes effect on the day that it's sent, which is January's date.
+data Change { is_gas: Bool, is_shouted: Bool, term: Term, month: Month? }
+type Changes = List<Change> where 1 <= it.size <= 5
+
+fn Change.date(self) -> time.Date { day("2027-0{@month else 1}-02") }
+
+fn Change.paragraph(self, value: Int) -> Text {
+  name = if @is_gas { "gas" } else { "rent" }
+  effective = if @month is none { "" } else { "Effective: {@date()}\n" }
+  field = if @term is :schedule { "Schedule: every {value} weeks" } else { "{@term}: {value}" }
+  "Change order: {if @is_shouted { name.upper_ascii() } else { name }}\n{effective}{field}\n\n"
+}
+
+test "every change in an email holds on its own date, or else the email is refused" (
+  changes: Changes,
+) {
+  gas = rent().replace("rent", "gas")
+  var body = "", is_in_date_order = true
+  for at, change in changes {
+    body.add(change.paragraph(at + 1))
+    rivals =
+      changes[..at].filter(other => other.is_gas == change.is_gas and other.term == change.term)
+    if rivals.any(rival => rival.date() >= change.date()) { is_in_date_order = false }
+  }
+
+  book = book_of(rent() + gas + saved_email("2 Jan 2027 09:00 +0000", body)) catch Rejected(_) {
+    expect not is_in_date_order
+    return
+  }
+
+  for at, change in changes {
+    terms = book.orders()[if change.is_gas { 1 } else { 0 }].terms_on(change.date())
+    match change.term {
+      :payee => expect terms.payee == "{at + 1}"
+      :amount => expect "{terms.amount}" == "{at + 1}.00"
+      :schedule => expect terms.schedule.rhythm == :weeks(at + 1, change.date().weekday())
+    }
+  }
+}
