@@ -7,6 +7,7 @@
    staff may save them in any order. Emails sent at the same instant go by their place in the mbox.
 3. **Which of two amendments wins?** The one sent later, from its own effective date on, even over
    an earlier email whose effective date is further off. That lets an email correct an earlier one.
+   Within one email, changes to the same term of an order have to be in date order, or it's refused.
 4. **Is there a reminder on a cancellation's effective date?** Yes. The spec only rules out those
    after it.
 5. **Is "every second Friday" fortnightly?** Yes. It isn't the second Friday of each month.

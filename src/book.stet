@@ -80,7 +80,7 @@ pub fn Book.apply(edit self, instruction: Instruction, source: Source) {
 
   reference = instruction.reference
   key = unicode.name_key(reference)
-  effective = effective_date(instruction, source.sent)
+  effective = instruction.effective_date(source.sent)
   match instruction.action {
     :open(payee, amount, cadence) => {
       if @by_key.has(key) { fail Conflict.reference_in_use(reference) }
@@ -103,18 +103,6 @@ pub fn Book.apply(edit self, instruction: Instruction, source: Source) {
       order.cancel(effective)
     }
   }
-}
-
-// With no Effective line, it's the day that the email was sent. A schedule that starts later delays
-// that, or else "monthly from June" would stop the old schedule's payments in the meantime.
-fn effective_date(instruction: Instruction, sent: Date) -> Date {
-  schedule_start: Date? = match instruction.action {
-    :open(_, _, cadence) => cadence.start
-    :change(changes) => changes.cadence?.start
-    :cancel => none
-  }
-
-  instruction.effective else max(sent, schedule_start else sent)
 }
 
 fn changed_schedule(order: Order, cadence: Cadence, effective: Date) -> Schedule {

@@ -15,6 +15,7 @@ pub type Unreadable =
   | instruction_in_html
   | joined_email
   | no_instruction
+  | overridden_change(Text)
   | mistake(instructions.Mistake)
 
 Unreadable is Shown {
@@ -28,6 +29,7 @@ Unreadable is Shown {
       :joined_email => "its text has a Message-ID line, so another email may have been joined to it"
       :no_instruction =>
         "it has no New order, Change order or Cancel order line, outside quoted or forwarded text"
+      :overridden_change(reference) => "one change to \"{reference}\" undoes another above it: give each date once, and the earliest first"
       :mistake(mistake) => "{mistake}"
     }
   }
@@ -47,6 +49,10 @@ pub fn parse(bytes: [u8]) -> Email {
 
   // The day is the sender's own, which may not be UTC's. RFC 5322 takes an unknown zone as UTC.
   local = date.local_time()
+  if instructions.find_overridden(found, local.date) is some(reference) {
+    fail Unreadable.overridden_change(reference)
+  }
+
   Email {
     source: Source { sender, sent: local.date },
     sent_at: date.moment() else local.date.at(local.time),

@@ -162,3 +162,41 @@ fn Draft.finish(self) -> Instruction {
 
   Instruction { reference: @reference, effective: @effective, action }
 }
+
+// With no Effective line, it's the day that the email was sent. A schedule that starts later delays
+// that, or else "monthly from June" would stop the old schedule's payments in the meantime.
+pub fn Instruction.effective_date(self, sent: Date) -> Date {
+  schedule_start: Date? = match @action {
+    :open(_, _, cadence) => cadence.start
+    :change(changes) => changes.cadence?.start
+    :cancel => none
+  }
+
+  @effective else max(sent, schedule_start else sent)
+}
+
+// The name of an order whose change would never take effect, because one further down the same
+// email gives the same term from the same day or an earlier one.
+pub fn find_overridden(found: [Instruction], sent: Date) -> Str? {
+  var last_given = Map<(Text, Field), Date>()
+  for instruction in found {
+    :change(changes) = instruction.action else continue
+    effective = instruction.effective_date(sent)
+    for field in changes.fields() {
+      key = (unicode.name_key(instruction.reference), field)
+      if last_given.get(key) is some(above) and effective <= above { return instruction.reference }
+      last_given[key] = effective
+    }
+  }
+
+  none
+}
+
+fn Changes.fields(self) -> List<Field> {
+  Field.all.filter(field => match field {
+    :payee => @payee is not none
+    :amount => @amount is not none
+    :schedule => @cadence is not none
+    :effective => false
+  })
+}
