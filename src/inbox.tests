@@ -151,3 +151,10 @@ test "every change in an email holds on its own date, or else the email is refus
     }
   }
 }
+
+test "an mbox that's cut off inside an amount doesn't give a smaller amount" {
+  whole = rent() + new_amount("2 Jan 2027 09:00 +0000", "1300")
+  expect book_of(whole.trim_suffix("00\n\n")) fails Rejected {
+    complaints: [Complaint { label: Label { number: 2, .. }, .. }],
+  }
+}
