@@ -1,3 +1,4 @@
+import codec
 import time
 import ./helpers { day, saved_email }
 
@@ -156,5 +157,20 @@ test "an mbox that's cut off inside an amount doesn't give a smaller amount" {
   whole = rent() + new_amount("2 Jan 2027 09:00 +0000", "1300")
   expect book_of(whole.trim_suffix("00\n\n")) fails Rejected {
     complaints: [Complaint { label: Label { number: 2, .. }, .. }],
+  }
+}
+
+test "an mbox that's cut off inside any line is refused, and a whole one isn't" {
+  change = "Change order: rent\nPayee: Newco\nAmount: 1300\nEffective: 2027-06-01\n\nThanks"
+  (headers, body) = each(
+    ("", change),
+    ("Content-Transfer-Encoding: base64\n", codec.base64(change)),
+    ("Content-Type: multipart/mixed; boundary=b\n", "--b\n\n{change}\n--b--"),
+  )
+  emails_in_file = rent() + saved_email("2 Jan 2027 09:00 +0000", body, headers) + rent()
+  file = emails_in_file.replace("\n", each("\n", "\r\n"))
+  expect book_of(file).orders()[0].terms_on(day("2027-06-30")).payee == "Newco"
+  for size in 1..file.size {
+    if file[size - 1] != '\n' { expect book_of(file[..size]) fails _ }
   }
 }
