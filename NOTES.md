@@ -41,6 +41,7 @@
 - An email needs one sender, a Date header, undamaged plain text and at least one instruction.
   It's refused if a part that's only in HTML has a heading's words, or if its text has a `Message-ID:`
   line, which suggests an email that was added to the mbox without a separator.
+- An mbox whose last line has no line ending is refused, since it may have been cut short.
 - Outside an instruction, a line is refused if it opens with Cancel, Change, Amend, a field's name,
   words like `Stop order` or `Until 1 June`, or a date like 2027-04-01, unless it goes on with a wrapped
   sentence. So is a `Label: value` line whose label is close to a heading or a field, or whose value

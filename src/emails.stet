@@ -8,6 +8,7 @@ import ./orders { Source }
 pub data Email { source: Source, sent_at: Moment, instructions: List<Instruction> }
 
 pub type Unreadable =
+  | cut_short
   | damaged(Text)
   | bad_sender
   | bad_date
@@ -21,6 +22,7 @@ pub type Unreadable =
 Unreadable is Shown {
   fn text(self) -> Text {
     match self {
+      :cut_short => "its last line has no ending, so the mbox may have been cut short"
       :damaged(reason) => "the email is damaged: {reason}"
       :bad_sender => "its From header doesn't name one sender"
       :bad_date => "its Date header is missing or unreadable"
@@ -36,6 +38,8 @@ Unreadable is Shown {
 }
 
 pub fn parse(bytes: [u8]) -> Email {
+  if not bytes.ends_with("\n") { fail Unreadable.cut_short }
+
   (message, problems) = mime.parse(bytes, mime.Limits {})
   if problems.first() is some(problem) { fail Unreadable.damaged("{problem}") }
   if has_joined_email(message, bytes) { fail Unreadable.joined_email }
