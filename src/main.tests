@@ -194,3 +194,16 @@ test "whatever fails, the reminders are the old ones or the new ones" with scena
 test "two runs at once act as if one ran after the other" with scenarios {
   with_tool(() => check_concurrent(january, february))
 }
+
+test "mail that was added to the reminders without a proper separator isn't destroyed"
+    with scenarios {
+  with_tool(() => {
+    expect run_command(january).exit_code == 0
+    reminders = read_file("out") else panic("the reminders were saved")
+    contents = "{reminders}From root\nFrom: ann@example.com\nSubject: Receipt\n\nPaid today.\n"
+    write_file("out", contents)
+    expect run_command(january)
+      == refusal(3, "out holds something other than reminders, so it wasn't replaced")
+    expect read_file("out") == contents
+  })
+}
