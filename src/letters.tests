@@ -1,4 +1,5 @@
-import ./helpers { day, money }
+import ./emails
+import ./helpers { day, money, saved_email }
 import ./instructions
 import ./schedule { Schedule }
 
@@ -82,4 +83,44 @@ test "any name that an instruction may give is written intact" (text: Text) { ch
 
 test "awkward names are written intact" {
   check_name(each("Müller & Söhne 東京", "=?utf-8?Q?a=0AFrom_b?=", "x".repeat(5000), "From me"))
+}
+
+fn holds_only_reminders(file: [u8]) -> Bool {
+  messages = mbox.parse(file) catch _ { return false }
+  messages.all(is_reminder)
+}
+
+test "wherever other mail or a note lands in the file, it isn't taken for a reminder" {
+  file = written([monthly("rent", 31, amount: each("GBP 900", "£900"))])
+  email = saved_email("9 Jan 2027 09:00 +0000", "Paid today.", each("", "{order_header}: rent\n"))
+  other = each(email, email.cut('\n').1 else "", "\n\nPaid today.\n")
+  for at in 0..=file.size {
+    expect not holds_only_reminders(concat([file[..at], other]))
+    expect not holds_only_reminders(concat([file[..at], other, file[at..]]))
+  }
+}
+
+fn check_recognized(name: Str, sender: Str) {
+  start = day("2027-01-01")
+  terms = orders.Terms {
+    ..monthly(name, 31, payee: name).terms_on(start),
+    source: orders.Source { sender, sent: start },
+  }
+
+  file = written([Order(name, start, terms)]).utf8_lossy()
+  marked = file.replace("\nSubject:", "\nStatus: RO\nX-Mozilla-Status: 0001\nSubject:")
+  for kept in [file, marked, marked.replace("\n", "\r\n"), "{file}\n", file.trim_suffix("\n")] {
+    expect holds_only_reminders(kept)
+  }
+}
+
+test "any reminder is recognized, however a mail program has kept it" (name: Text, from: Text) {
+  found = instructions.parse("Cancel order: a{name}") catch _ { return }
+  email = "From: <a{from}@example.com>\nDate: 4 Jan 2027 09:00 +0000\n\nCancel order: a\n"
+  sender = (emails.parse(email) catch _ { return }).source.sender
+  check_recognized(found[0].reference, sender)
+}
+
+test "a reminder with awkward names is recognized" {
+  check_recognized(each("rent", "Müller 東京", "x".repeat(5000)), each("a@b", "a\u{0}\u{1b}\t@b"))
 }
