@@ -59,4 +59,5 @@
 - Payments aren't moved for weekends or holidays.
 - A reminder is dated noon, local time, on the day that the payment is due. The mbox is in date
   order, and then in the order that the orders were set up, which is also the table's order.
-- A reminder keeps its Message-ID from run to run, unless its text changes.
+- A reminder keeps its Message-ID from run to run, unless its text changes. One whose text no longer
+  matches its Message-ID counts as other mail, so `--out` isn't replaced.

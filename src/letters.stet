@@ -11,7 +11,8 @@ import ./cadence
 import ./orders { Horizon, Order, Reminder }
 
 // The domain .invalid is reserved, so a reply can't reach a stranger.
-const own_address = "reminders@standing-orders.invalid"
+const own_domain = "standing-orders.invalid"
+const own_address = "reminders@{own_domain}"
 const order_header = "X-Standing-Order"
 
 // Passes `add` the mbox a message at a time, with all the orders' reminders in date order.
@@ -56,10 +57,17 @@ fn merged(all_orders: [Order], horizon: Horizon) -> List<(Str, Reminder)> {
   due
 }
 
-// Whether this program wrote the message. A reply to a reminder, or a forwarded one, doesn't count.
+// Whether this program wrote the message, and nothing has been added to its text. A mail program
+// may have added headers or a blank line, or changed the line endings.
 pub fn is_reminder(message: mbox.Message) -> Bool {
-  mime.Headers.parse(message.bytes).get(order_header) is not none
+  letter = mime.parse(message.bytes, mime.Limits {}).0
+  text = letter.text_strict() catch _ { return false }
+  unique_id = id_for("{text.replace("\r\n", "\n").trim_end()}\n")
+  letter.headers.get_text("message-id") == "<{unique_id}@{own_domain}>"
 }
+
+// Mail programs spot duplicates by the Message-ID, so it changes just when the text does.
+fn id_for(text: Str) -> Text { codec.hex(sha256.sha256(text)[..16]) }
 
 fn compose(reference: Str, reminder: Reminder, office: Zone) -> mbox.Message {
   terms = reminder.terms
@@ -71,11 +79,9 @@ fn compose(reference: Str, reminder: Reminder, office: Zone) -> mbox.Message {
     headers: [smtp.Header { name: order_header, value: reference }],
   }
 
-  // Mail programs spot duplicates by the Message-ID, so it changes just when the text does.
-  unique_id = codec.hex(sha256.sha256(mail.text)[..16])
   dated = local_noon(reminder.date, office)
   var text = ""
-  mail.write(dated, unique_id, edit text) catch e {
+  mail.write(dated, id_for(mail.text), edit text) catch e {
     panic("names with control characters are refused as they're read, but: {e}")
   }
 
