@@ -1,4 +1,5 @@
 // These tests run the real main on a simulated machine.
+import sim
 import server/scenarios {
   CommandResult, check_all_or_nothing, check_concurrent, read_file, run_command, write_file,
 }
@@ -205,5 +206,38 @@ test "mail that was added to the reminders without a proper separator isn't dest
     expect run_command(january)
       == refusal(3, "out holds something other than reminders, so it wasn't replaced")
     expect read_file("out") == contents
+  })
+}
+
+// Another program adds an email to the reminders just before the run's nth file operation. Returns
+// whether it survived, or none if the run ended first.
+fn survives_delivery(command: Str, operation: Int, reminders: Str) -> Bool? {
+  email = saved_email("9 Jan 2027 09:00 +0000", "Paid today.")
+  write_file("out", reminders)
+  (_, delivery) = sim.pause_at_file_operation(
+    operation,
+    1m,
+    () => run_command(command),
+    _ => write_file("out", ((read_file("out") else panic("it's always there")).bytes) + email),
+  )
+
+  if delivery is none { none } else { read_file("out")?.contains(email) == true }
+}
+
+test "mail that's delivered during a run survives, except just as the new file takes its place"
+    with scenarios {
+  with_tool(() => {
+    expect run_command(january).exit_code == 0
+    reminders = read_file("out") else panic("the reminders were saved")
+    command = each(february, "in -o out --from 2027-01-01 --until 2046-12-31")
+    var operation = 1, lost_at = List<Int>()
+    while survives_delivery(command, operation, reminders) is some(survived) {
+      if not survived { lost_at.push(operation) }
+      operation += 1
+    }
+
+    // However many reminders there are, `io.save_with` takes five operations to finish the file and
+    // rename it. Only a lock that the other program honors could close that gap.
+    expect lost_at.size <= 5
   })
 }
