@@ -45,6 +45,9 @@ fn run(options: Options) {
     read_book returned _ and check_replaceable(path) returned _
   }
 
+  // The file is checked again once the reminders have been worded, however long that took.
+  claim after letters.write_mbox returned _ { check_replaceable called }
+
   claim never uses files except [files.read, io.save_with]
 
   local_zone = zone.local(system.time_zone()) catch e { fail Failure.cannot_start("{e}") }
