@@ -57,7 +57,10 @@ fn run(options: Options) {
   out = options.out.path()
   {
     check_replaceable(out)
-    io.save_with(out, add => letters.write_mbox(all_orders, horizon, local_zone, add))
+    io.save_with(out, add => {
+      letters.write_mbox(all_orders, horizon, local_zone, add)
+      check_replaceable(out)  // Mail may have been delivered in the meantime.
+    })
   } catch e {
     fail Failure.cannot_write(match e {
       io.Error(cause) => "{options.out.text()}: {cause.reason}"
