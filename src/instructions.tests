@@ -134,3 +134,15 @@ fn all_emails(size: Int) -> List<List<Line>> {
 test "no text makes it panic" (reference: Text, value: Text, field: Field) {
   _ = problem("Change order: {reference}\n{field.name}: {value}")
 }
+
+test "an instruction or its date isn't passed over for being in the middle of a line" {
+  expect problem("Change order: a\nAmount: 5\n\nPS: Cancel order: b") == :unknown_heading
+  expect problem("Change order: a\nAmount: 5\n\nPlease make that effective: 2027-06-01")
+    == :stray_field
+  expect problem("Change order: a\nPayee: Newco Effective: 2027-06-01") is not none
+}
+
+test "a line that follows a finished sentence isn't taken for the rest of it" {
+  above = "There is one more thing that we need you to do this week:"
+  expect problem("Change order: a\nAmount: 5\n\n{above}\ncancel order b") == :unknown_heading
+}
