@@ -146,3 +146,25 @@ test "a line that follows a finished sentence isn't taken for the rest of it" {
   above = "There is one more thing that we need you to do this week:"
   expect problem("Change order: a\nAmount: 5\n\n{above}\ncancel order b") == :unknown_heading
 }
+
+test "a heading or a field is never passed over, whatever is before it on its line" {
+  before = each(
+    "\nPS:",
+    "\nP.S.",
+    "\nRe: Fwd:",
+    "\nAs we said at 10:30, there's one more thing, which is",
+    "\nSee https://example.com/a, and then",
+    "Payee: Acme",
+    "New order: paper",
+    "Effective: 2027-04-01",
+  )
+  part = each("Cancel order: b", "CHANGE ORDER : b", "Effective: 1 June", "amount: 6", "Payee:B")
+  line = "{before}{each(" ", "\t", "\r", "\u{2028}")}{part}"
+  rest = if before.starts_with("New") { "Payee: p\nAmount: 1\nSchedule: weekly" } else { "" }
+  expect problem("Change order: a\nAmount: 5\n{line}\n{rest}") is not none
+}
+
+test "a slip is noticed below any finished sentence, however long" (words: u8) {
+  above = "One {"more ".repeat(words)}thing{each(".", ":", "!", "?")}"
+  expect problem("{above}\n{each("cancel order b", "effective 1 June")}") is not none
+}
