@@ -46,6 +46,8 @@
   words like `Stop order` or `Until 1 June`, or a date like 2027-04-01, unless it goes on with a wrapped
   sentence. So is a `Label: value` line whose label is close to a heading or a field, or whose value
   is such a date.
+- A heading or a field, with its colon and a value, is refused in the middle of a line, as in
+  `PS: Cancel order: gas`. So a name or a payee can't hold one.
 - An earlier email starts at a `From:` line outside an instruction, if that doesn't give a date and
   a `Sent:`, `Date:` or `Subject:` line follows in its paragraph. Nothing below it is read. Any other
   `From:` line is refused.

@@ -34,7 +34,7 @@ pub table Problem   | message: Str {
   stray_from        | "this isn't the header of an earlier email, and a date belongs on an instruction's Effective line"
   unquoted_copy     | "this seems to begin an earlier email with no > marks, so the instruction below it may be an old one"
   repeated_field    | "the instruction already has this field"
-  bad_name          | "expected a name, with no control characters"
+  bad_name          | "expected a name, with no control characters, and no other heading or field on its line"
   bad_amount        | "expected an amount above zero, such as GBP 1,250.00"
   bad_schedule      | "expected a schedule such as monthly on the 31st, every second Friday or quarterly"
   bad_date          | "expected a real date, written as 2027-03-31"
@@ -130,6 +130,8 @@ fn heading_for(label: Str) -> Heading? {
 }
 
 fn parse_name(text: Str) -> Text? {
+  if lookalikes.find_label(text) is not none { return none }
+
   chars = text.char_list()
   is_invisible = chars.all(c => c == ' ' or unicode.is_default_ignorable(c))
   if is_invisible or chars.any(c => c.is_unsafe_to_print()) { none } else { text }

@@ -28,9 +28,30 @@ pub fn classify(line: Str, previous: Str) -> Lookalike? {
     return kind
   }
 
+  if find_label(line) is some(kind) { return kind }
+
   // Any word may land at the start of a line in the middle of a sentence.
-  is_wrapped = previous.size >= min_wrapped_size and line.get(0) is some('a'..='z')
+  is_wrapped = is_unfinished(previous) and line.get(0) is some('a'..='z')
   if is_wrapped { none } else { by_opening(line) }
+}
+
+// A heading or a field, with its colon and a value, anywhere in the text.
+pub fn find_label(text: Str) -> Lookalike? {
+  pieces = text.split(':').list()
+  for at in 1..pieces.size {
+    if pieces[at].is_blank() { continue }
+    match words_of(pieces[at - 1]) {
+      [.., "new" | "change" | "cancel", "order"] => return :heading
+      [.., word] if field_words.has(word) => return :field
+      else => {}
+    }
+  }
+
+  none
+}
+
+fn is_unfinished(line: Str) -> Bool {
+  line.size >= min_wrapped_size and line.bytes.last() is not some('.' | ':' | '!' | '?')
 }
 
 // Such as "Cancel orders: rent", "Cancle: rent" or "Date effective: 1 April".
