@@ -78,3 +78,13 @@ test "an email that was joined to the one before it is refused" {
   expect parse("{first}{each("", "\n", "\nFrom root\n")}{second}") fails :joined_email
   expect parse(second).instructions.size == 1
 }
+
+test "markup doesn't hide an instruction or a field in a part that's only HTML" {
+  html = each(
+    "Cancel <b>order</b>: b",
+    "<span>Can</span><span>cel</span><br>order: b",
+    "Cancel&#160;order: b",
+    "<p><b>Effective</b>: 2027-06-01</p>",
+  )
+  expect parse(plain_beside(html)) fails :instruction_in_html
+}
