@@ -39,8 +39,8 @@
 - An effective date may be in the past.
 - An email that was saved twice counts once, and one that a mail program marked deleted is left out.
 - An email needs one sender, a Date header, undamaged plain text and at least one instruction.
-  It's refused if a part that's only in HTML has a heading's words, or if its text has a `Message-ID:`
-  line, which suggests an email that was added to the mbox without a separator.
+  It's refused if a part that's only in HTML has a heading's words or a field's label, or if its
+  text has a `Message-ID:` line, which suggests an email that was added to the mbox without a separator.
 - An mbox whose last line has no line ending is refused, since it may have been cut short.
 - Outside an instruction, a line is refused if it opens with Cancel, Change, Amend, a field's name,
   words like `Stop order` or `Until 1 June`, or a date like 2027-04-01, unless it goes on with a wrapped

@@ -1,5 +1,6 @@
 // Decodes one saved email into its sender, its date and its instructions.
 
+import html
 import zone
 import extra/mime
 import ./instructions { Instruction }
@@ -83,7 +84,9 @@ fn plain_text(message: mime.Part) -> Text {
   shown = message.body_parts("text/plain")
   parts = shown.filter(is_plain)
   if parts.is_empty() { fail Unreadable.no_plain_text }
-  if shown.any(part => not is_plain(part) and instructions.mentions_heading(part.text_lossy())) {
+  if shown.any(
+    part => not is_plain(part) and instructions.mentions_instruction(without_markup(part))
+  ) {
     fail Unreadable.instruction_in_html
   }
 
@@ -93,3 +96,12 @@ fn plain_text(message: mime.Part) -> Text {
 }
 
 fn is_plain(part: mime.Part) -> Bool { part.headers.content_type() == "text/plain" }
+
+fn without_markup(part: mime.Part) -> Text {
+  var text = ""
+  for token in html.tokens(part.text_lossy()) {
+    if token is :text(piece) { text.add(piece) }
+  }
+
+  text
+}

@@ -93,10 +93,12 @@ pub fn parse(body: Str) -> List<Instruction> {
   })
 }
 
-// Whether a heading's words are anywhere in some HTML, whose lines can't be told apart.
-pub fn mentions_heading(html: Str) -> Bool {
-  text = tidied(html.replace("&nbsp;", " ")).lower_ascii()
-  Heading.all.any(heading => text.contains(heading.label))
+// Whether a heading's words or a field's label are anywhere in some text whose lines and spaces
+// can't be relied on.
+pub fn mentions_instruction(text: Str) -> Bool {
+  squeezed = tidied(text).replace(" ", "").lower_ascii()
+  Heading.all.any(heading => squeezed.contains(heading.label.replace(" ", "")))
+    or Field.all.any(field => squeezed.contains("{field.name}:"))
 }
 
 // A reply often carries an earlier instruction, which mustn't be applied again, so quoted lines
