@@ -174,3 +174,8 @@ test "an mbox that's cut off inside any line is refused, and a whole one isn't" 
     if file[size - 1] != '\n' { expect book_of(file[..size]) fails _ }
   }
 }
+
+test "a sender's own status header doesn't make their email count as deleted" {
+  approved = new_amount("2 Jan 2027 09:00 +0000", "910", "X-Status: APPROVED\n")
+  expect march_rent(rent() + approved) == "910.00"
+}
