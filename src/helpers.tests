@@ -10,3 +10,15 @@ pub fn saved_email(sent: Str, body: Str, headers: Str = "") -> Text {
   separator = "From ann@example.com Thu Jan  7 09:00:00 2027\n"
   "{separator}From: Ann <ann@example.com>\nDate: {sent}\nSubject: Orders\n{headers}\n{body}\n\n"
 }
+
+// What Dovecot and Alpine put at the top of a folder.
+pub const folder_data = """
+  From MAILER_DAEMON  Thu Jan  7 09:00:00 2027
+  From: Mail System Internal Data <MAILER-DAEMON@example.com>
+  Subject: DON'T DELETE THIS MESSAGE -- FOLDER INTERNAL DATA
+  X-IMAP: 1799312400 0000000002
+
+  This text is part of the internal format of your mail folder.
+
+
+  """

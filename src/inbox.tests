@@ -1,6 +1,6 @@
 import codec
 import time
-import ./helpers { day, saved_email }
+import ./helpers { day, folder_data, saved_email }
 
 fn book_of(file: Str) -> Book {
   var inbox = Inbox()
@@ -179,3 +179,14 @@ test "a sender's own status header doesn't make their email count as deleted" {
   approved = new_amount("2 Jan 2027 09:00 +0000", "910", "X-Status: APPROVED\n")
   expect march_rent(rent() + approved) == "910.00"
 }
+
+test "an email is left out just when a mail program has marked it deleted" {
+  name = each("Status", "X-Status", "x-status", "X-Keywords", "X-IMAP", "X-IMAPbase", "X-UID")
+  value = each("", "A", "RO", "Delivered", "DONE", "PAID", "1 2", "$Deleted")
+  mark = each("", "X-Status: D\n", "X-Status: AD  \n", "X-Mozilla-Status: 0009\n")
+  headers = each("{name}: {value}\n{mark}", "{mark}{name}: {value}\n")
+  expect march_rent(rent() + new_amount("2 Jan 2027 09:00 +0000", "910", headers))
+    == if mark.is_empty() { "910.00" } else { "900.00" }
+}
+
+test "a folder's own data isn't an email" { expect march_rent(folder_data + rent()) == "900.00" }

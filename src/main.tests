@@ -4,7 +4,7 @@ import server/scenarios {
   CommandResult, check_all_or_nothing, check_concurrent, read_file, run_command, write_file,
 }
 import ./emails
-import ./helpers { saved_email }
+import ./helpers { folder_data, saved_email }
 
 fn office_mail() -> Text {
   rent = "New order: rent\nPayee: Acme Lettings\nAmount: £1,250\nSchedule: monthly on the 31st"
@@ -239,5 +239,15 @@ test "mail that's delivered during a run survives, except just as the new file t
     // However many reminders there are, `io.save_with` takes five operations to finish the file and
     // rename it. Only a lock that the other program honors could close that gap.
     expect lost_at.size <= 5
+  })
+}
+
+test "a folder's own data may be replaced, and an email with a header like it may not"
+    with scenarios {
+  with_tool(() => {
+    write_file("out", folder_data)
+    expect run_command(january).exit_code == 0
+    write_file("out", saved_email("9 Jan 2027 09:00 +0000", "Paid today.", "X-IMAP: 1 2\n"))
+    expect run_command(january).exit_code == 3
   })
 }
