@@ -37,7 +37,9 @@
 - With no Effective line, a schedule's `from` date is the effective date if it's after the day sent.
 - The day that an email was sent is the one in its sender's time zone. "Today" is the machine's.
 - An effective date may be in the past.
-- An email that was saved twice counts once, and one that a mail program marked deleted is left out.
+- An email that was saved twice counts once. Copies have the same sender, instant and instructions.
+- An email that a mail program marked deleted is left out. A word, as in `X-Status: APPROVED`, isn't
+  such a mark.
 - An email needs one sender, a Date header, undamaged plain text and at least one instruction.
   It's refused if a part that's only in HTML has a heading's words or a field's label, or if its
   text has a `Message-ID:` line, which suggests an email that was added to the mbox without a separator.

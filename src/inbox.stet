@@ -5,6 +5,7 @@ import extra/mbox
 import ./book { Book }
 import ./emails { Email }
 import ./instructions { Instruction }
+import ./marks
 import ./orders { Source }
 
 // Where to find an email in a mail program. `number` counts from 1, and leaves out deleted emails.
@@ -31,9 +32,8 @@ pub type Inbox {
 
 pub fn Inbox.new() -> Inbox { Inbox {} }
 
-pub fn Inbox.add(edit self, take message: mbox.Message) {
-  // Mail programs keep a deleted email in the file, marked, until they compact it.
-  if message.is_folder_data() or message.take_flags().standard.has(:deleted) { return }
+pub fn Inbox.add(edit self, message: mbox.Message) {
+  if marks.is_folder_data(message) or marks.is_deleted(message) { return }
   @add_email(message.bytes)
 }
 

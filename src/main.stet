@@ -9,6 +9,7 @@ import extra/mbox
 import ./book { Book }
 import ./inbox { Inbox }
 import ./letters
+import ./marks
 import ./orders { Horizon }
 import ./report
 
@@ -110,12 +111,12 @@ type OtherMail {}
 fn check_replaceable(path: Path) {
   if io.stat(path)?.kind is not some(:file) { return }
   for_each_message(path, message => {
-    if not (letters.is_reminder(message) or message.is_folder_data()) { fail OtherMail {} }
+    if not (letters.is_reminder(message) or marks.is_folder_data(message)) { fail OtherMail {} }
   })
 }
 
 // Holds one email at a time, since they may have large attachments.
-fn for_each_message<E>(path: Path, handle: fn(take mbox.Message) fails E) {
+fn for_each_message<E>(path: Path, handle: fn(mbox.Message) fails E) {
   var file = io.reader(path), reader = mbox.Reader.new()
   reader.max_message_bytes = system.no_limit
   while reader.next(() => file.next()) is some(message) { handle(message) }

@@ -1,0 +1,32 @@
+// What mail programs keep in an mbox for themselves. A sender can write headers of the same names,
+// so each mark has to be just as a mail program would write it.
+
+import extra/mbox
+import extra/mime
+
+const status_letters = ascii_set("ADFT ")
+
+// Mail programs keep a deleted email in the file, marked, until they compact it.
+pub fn is_deleted(message: mbox.Message) -> Bool {
+  headers = mime.Headers.parse(message.bytes)
+  var marked = mbox.Message { bytes: [] }
+  for field in headers.fields() {
+    if not is_senders_status(field) { marked.bytes.extend(field.raw) }
+  }
+
+  marked.take_flags().standard.has(:deleted)
+}
+
+// Such as "X-Status: APPROVED", whose D doesn't mean deleted.
+fn is_senders_status(field: mime.Field) -> Bool {
+  field.name.equals_no_case_ascii("x-status")
+    and not field.unfolded_value().all(letter => status_letters.has(letter))
+}
+
+// Whether this is the message in which Dovecot and Alpine keep a folder's own data.
+pub fn is_folder_data(message: mbox.Message) -> Bool {
+  message.is_folder_data()
+    and (mime.Headers.parse(message.bytes).get_text("subject") else "").ends_with(
+      "FOLDER INTERNAL DATA"
+    )
+}
