@@ -29,6 +29,12 @@ pub type Inbox {
   complaints: List<Complaint> = [],
 }
   claim every email in @seen { @entries.any(entry => entry.email == email) }
+  claim every entry in @entries { @seen.has(entry.email) }
+
+  // No email is kept twice, however often it was saved.
+  claim every i in 0..@entries.size {
+    every j in 0..i { @entries[j].email != @entries[i].email }
+  }
 
 pub fn Inbox.new() -> Inbox { Inbox {} }
 
