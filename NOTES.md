@@ -15,7 +15,17 @@
    From header proves nothing. Each reminder names the sender of its latest instruction.
 7. **When is a line prose, and when is it a mistyped instruction?** It's refused if it looks like
    one, as set out under "Other rules", which also refuses some honest prose. A request in a sentence,
-   such as "Please also stop the rent", is prose. It's passed over if the email has an instruction too.
+   such as "Please also stop the rent", is prose. It's passed over if the email has an instruction too,
+   and so is a date such as "With effect from 1 June". The alternative is to allow no prose at all.
+8. **Should an instruction that isn't the sender's own stop the run?** One in an attachment, in quoted
+   text or below an earlier email's `From:` header is passed over if the email has its own instruction
+   too. That includes a forwarded cancellation, and an email with no Message-ID that was added to the
+   mbox without a separator. The alternative is to refuse it unless another saved email gives it.
+9. **Should a new schedule take account of the old one?** It doesn't. Moving a payment from the 1st to
+   the 15th, effective 10 March, reminds twice in March. Changing "quarterly on the 31st" to "monthly"
+   on that date pays on the 10th. The alternative is to wait for the next period, and keep the day.
+10. **Must an mbox end with a blank line?** No, since not every program writes one. So a file that's
+    cut off exactly between two lines is accepted, even if that loses an Effective line.
 
 ## Rules that must always hold
 1. If a month lacks the day that I asked for, I'm reminded on its last day, and the next month goes
@@ -42,7 +52,8 @@
   such a mark.
 - An email needs one sender, a Date header, undamaged plain text and at least one instruction.
   It's refused if a part that's only in HTML has a heading's words or a field's label, or if its
-  text has a `Message-ID:` line, which suggests an email that was added to the mbox without a separator.
+  text has a `Message-ID:` line, which suggests an email that was added to the mbox without a
+  separator.
 - An mbox whose last line has no line ending is refused, since it may have been cut short.
 - Outside an instruction, a line is refused if it opens with Cancel, Change, Amend, a field's name,
   words like `Stop order` or `Until 1 June`, or a date like 2027-04-01, unless it goes on with a wrapped
