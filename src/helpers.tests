@@ -11,6 +11,8 @@ pub fn saved_email(sent: Str, body: Str, headers: Str = "") -> Text {
   "{separator}From: Ann <ann@example.com>\nDate: {sent}\nSubject: Orders\n{headers}\n{body}\n\n"
 }
 
+pub fn quoted(text: Str) -> Text { text.lines().map(line => "> {line}\n").join("") }
+
 // What Dovecot and Alpine put at the top of a folder.
 pub const folder_data = """
   From MAILER_DAEMON  Thu Jan  7 09:00:00 2027

@@ -4,7 +4,7 @@ import server/scenarios {
   CommandResult, check_all_or_nothing, check_concurrent, read_file, run_command, write_file,
 }
 import ./emails
-import ./helpers { folder_data, saved_email }
+import ./helpers { folder_data, quoted, saved_email }
 
 fn office_mail() -> Text {
   rent = "New order: rent\nPayee: Acme Lettings\nAmount: £1,250\nSchedule: monthly on the 31st"
@@ -249,5 +249,105 @@ test "a folder's own data may be replaced, and an email with a header like it ma
     expect run_command(january).exit_code == 0
     write_file("out", saved_email("9 Jan 2027 09:00 +0000", "Paid today.", "X-IMAP: 1 2\n"))
     expect run_command(january).exit_code == 3
+  })
+}
+
+fn new_order(name: Str, payee: Str, pounds: Str, schedule: Str) -> Text {
+  terms = "Payee: {payee}\nAmount: GBP {pounds}\nSchedule: {schedule}"
+  "New order: {name}\n{terms}\nEffective: 2027-01-01\n\n"
+}
+
+fn change(name: Str, field: Str, effective: Str) -> Text {
+  "Change order: {name}\n{field}\nEffective: {effective}\n\n"
+}
+
+fn rent_and_gas() -> Text {
+  new_order("rent", "Acme", "1,250", "monthly on the 31st")
+    + new_order("gas", "Flame", "90", "monthly on the 5th")
+}
+
+fn rent_rise() -> Text { change("rent", "Amount: GBP 1,300", "2027-04-01") }
+
+fn sent_on(january_day: Int, body: Str, headers: Str = "") -> Text {
+  saved_email("{january_day} Jan 2027 09:00 +0000", body, headers)
+}
+
+fn run_until_may(saved: [Text], first: Str = "2027-01-07") -> CommandResult {
+  write_file("in", saved.join(""))
+  run_command("in -o out --from {first} --until 2027-04-30")
+}
+
+fn is_refused_for(result: CommandResult, words: Str) -> Bool {
+  result.exit_code == 1
+    and result.stdout == ""
+    and result.stderr.contains(words)
+    and read_file("out") is none
+}
+
+test "a forwarded cancellation that no email gives stops the run" with scenarios {
+  forwarded = """
+    Also see below.
+
+    -----Original Message-----
+    From: Lee <lee@office.example>
+    Sent: 04 January 2027 15:00
+    To: Pat
+    Subject: Supplier
+
+    Cancel order: gas
+    Effective: 2027-02-10
+    """
+  with_tool(() => {
+    result = run_until_may([sent_on(4, rent_and_gas()), sent_on(5, rent_rise() + forwarded)])
+    expect is_refused_for(result, "gas")
+  })
+}
+
+test "an attached change that differs from the saved one stops the run" with scenarios {
+  parts = """
+    --b
+    Content-Type: text/plain
+
+    {rent_rise()}--b
+    Content-Type: message/rfc822
+    Content-Disposition: attachment
+
+    From: lee@office.example
+    Date: 5 Jan 2027 15:00:00 +0000
+    Subject: Supplier
+
+    {change("gas", "Amount: GBP 99", "2027-03-01")}--b--
+    """
+  with_tool(() => {
+    result = run_until_may([
+      sent_on(4, rent_and_gas()),
+      sent_on(5, change("gas", "Amount: GBP 95", "2027-03-01")),
+      sent_on(6, parts, "Content-Type: multipart/mixed; boundary=b\n"),
+    ])
+    expect is_refused_for(result, "gas")
+  })
+}
+
+test "a reply may quote a saved email, and the mistake that it corrects" with scenarios {
+  earlier = change("rent", "Amount: GBP 1,30", "2027-04-01") + quoted(rent_and_gas())
+  reply = "{rent_rise()}On Tue, 5 Jan 2027 at 09:00, Pat <pat@office.example> wrote:\n"
+  printed = """
+    Payments due from 2027-01-07 to 2027-04-30
+
+    Order  Date                  Amount  Payee
+
+    rent   2027-01-31 Sun  GBP 1,250.00  Acme
+    rent   2027-02-28 Sun  GBP 1,250.00  Acme
+    rent   2027-03-31 Wed  GBP 1,250.00  Acme
+    rent   2027-04-30 Fri  GBP 1,300.00  Acme
+
+    gas    2027-02-05 Fri     GBP 90.00  Flame
+    gas    2027-03-05 Fri     GBP 90.00  Flame
+    gas    2027-04-05 Mon     GBP 90.00  Flame
+
+    """
+  with_tool(() => {
+    expect run_until_may([sent_on(4, rent_and_gas()), sent_on(6, reply + quoted(earlier))])
+      == CommandResult { stdout: printed }
   })
 }
