@@ -1,0 +1,200 @@
+// Carries an instruction inside another email, in each way and in any nesting of them.
+
+import codec
+import extra/mbox
+import ./helpers { quoted, saved_email }
+import ./inbox { Inbox, Rejected }
+import ./orders { Order }
+
+const header = "From: Lee <lee@example.com>\nDate: 2 Jan 2027 09:00 +0000\nSubject: Gas\n"
+
+type InText = quote | tight_quote | indented_quote | forward | outlook_reply
+type InFile = text | encoded_text | untyped_text | html_email
+type InEmail = email | encoded_email | untyped_email
+
+// From the inside out: text within text, then perhaps a file, then emails within emails.
+data Carrier { texts: Texts, file: InFile?, emails: Emails }
+type Texts = List<InText> where it.size <= 3
+type Emails = List<InEmail> where it.size <= 3
+
+// A MIME part, or the end of an email.
+data Content { headers: Text = "", body: Text }
+
+fn InText.around(self, text: Str) -> Text {
+  match self {
+    :quote => "Lee wrote:\n{quoted(text)}"
+    :tight_quote => text.lines().map(line => ">{line}\n").join("")
+    :indented_quote => text.lines().map(line => "  >\u{a0} {line}\r\n").join("")
+    :forward => "---------- Forwarded message ---------\n{header}\n{text}"
+    :outlook_reply => "________\nFrom: Lee\nSent: Saturday\n\n{text}"
+  }
+}
+
+fn attachment(content_type: Str, body: Str) -> Content {
+  Content { headers: "Content-Type: {content_type}\nContent-Disposition: attachment\n", body }
+}
+
+fn encoded(content_type: Str, body: Str) -> Content {
+  attachment("{content_type}\nContent-Transfer-Encoding: base64", codec.base64(body))
+}
+
+fn InFile.around(self, text: Str) -> Content {
+  match self {
+    :text => attachment("text/plain", text)
+    :encoded_text => encoded("text/plain; charset=utf-8", text)
+    :untyped_text => encoded("application/octet-stream; name=Gas.TXT", text)
+    :html_email => {
+      lines = text.lines().map(line => line.replace("<", "&lt;").replace("order", "<b>order</b>"))
+      html = "<div>\n{lines.join("<br></div>\n<div>")}</div>"
+      attachment("message/rfc822", "{header}Content-Type: text/html; charset=utf-8\n\n{html}")
+    }
+  }
+}
+
+fn InEmail.around(self, content: Content) -> Content {
+  email = "{header}{content.headers}\n{content.body}"
+  match self {
+    :email => attachment("message/rfc822", email)
+    :encoded_email => encoded("message/rfc822", email)
+    :untyped_email => encoded("application/octet-stream; name=gas.eml", email)
+  }
+}
+
+fn with_attachment(text: Str, file: Content, depth: Int) -> Content {
+  line = "--b{depth}"
+  Content {
+    headers: "Content-Type: multipart/mixed; boundary=b{depth}\n",
+    body: "{line}\n\n{text}\n{line}\n{file.headers}\n{file.body}\n{line}--\n",
+  }
+}
+
+fn Carrier.email(self, own: Str, instruction: Str) -> Text {
+  var text = "Hello,\n\n{instruction}\n\nThanks\n"
+  for layer in @texts { text = layer.around(text) }
+
+  var content = Content { body: text }
+  if @file is some(file) {
+    content = with_attachment(own_if(@emails, own), file.around(text), 0)
+  }
+
+  for at, layer in @emails {
+    content = with_attachment(own_if(@emails[at + 1..], own), layer.around(content), at + 1)
+  }
+
+  if content.headers.is_empty() {
+    content.body = "{own}\n\n{if @texts.is_empty() { quoted(text) } else { text }}"
+  }
+
+  saved_email("3 Jan 2027 09:00 +0000", content.body, content.headers)
+}
+
+// The sender's own text is in the outermost email.
+fn own_if(outer: [InEmail], own: Str) -> Text {
+  if outer.is_empty() { own } else { "See below." }
+}
+
+const openings = """
+  New order: rent
+  Payee: Acme
+  Amount: 900
+  Schedule: monthly
+  New order: gas
+  Payee: Flame
+  Amount: 90
+  Schedule: monthly
+  """
+
+const rent_rise = "Change order: rent\nAmount: 950"
+
+fn orders_after(saved: [Text]) -> List<Order> {
+  var inbox = Inbox()
+  file = saved_email("1 Jan 2027 09:00 +0000", openings) + saved.join("")
+  for message in mbox.parse(file) { inbox.add(message) }
+  inbox.book().orders()
+}
+
+fn complaints_of(saved: [Text]) -> List<Text> {
+  _ = orders_after(saved) catch Rejected(rejected) {
+    return rejected.complaints.map(complaint => "{complaint}")
+  }
+
+  []
+}
+
+fn is_told(saved: [Text], email_number: Int, name: Str) -> Bool {
+  complaints_of(saved) is [complaint]
+    and complaint.starts_with("email {email_number} ")
+    and complaint.contains(name)
+}
+
+// `same` is other words for `text`, and `other` has just its heading and order in common with it.
+table Sample | name: Str | text: Str                                      | same: Str                                        | other: Str {
+  cancel     | "gas"     | "Cancel order: gas\nEffective: 2027-02-10"     | "CANCEL ORDER : Gas\neffective:2027-02-10"       | "Cancel order: GAS"
+  change     | "gas"     | "Change order: gas\nAmount: 1,000\nPayee: Jet" | "Change order: GAS\nPayee: Jet\nAmount: 1000.00" | "Change order: Gas\nAmount: 1,000"
+  open       | "oil"     | "New order: oil\nPayee: Jet\nAmount: 5\nSchedule: yearly" | "New order: Oil\nPayee: Jet\nAmount: 5\nSchedule: annually" | "New order: OIL\nPayee: Jet\nAmount: 5\nSchedule: weekly"
+}
+
+fn plain_email(body: Str, sent: Str = "3 Jan 2027 09:00 +0000") -> Text { saved_email(sent, body) }
+
+test "we're told of the only copy of an instruction" (carrier: Carrier, sample: Sample) {
+  email = carrier.email(rent_rise, sample.text)
+  expect is_told([email], 2, sample.name)
+  expect is_told([carrier.email("Please see below.", sample.text)], 2, sample.name)
+  expect is_told([email, plain_email(sample.other)], 2, sample.name)
+
+  // Nor is it given by a deleted email, and an email that counts as this one doesn't hide it.
+  deleted = saved_email("2 Jan 2027 09:00 +0000", sample.text, "X-Status: D\n")
+  expect is_told([deleted, email], 2, sample.name)
+  expect is_told([plain_email(rent_rise), email], 3, sample.name)
+}
+
+test "a copy of a saved instruction changes nothing" (
+  carrier: Carrier,
+  sample: Sample,
+  is_saved_later: Bool,
+) {
+  original = plain_email(sample.same, "{if is_saved_later { 4 } else { 2 }} Jan 2027 09:00 +0000")
+  expect orders_after([carrier.email(rent_rise, sample.text), original])
+    == orders_after([plain_email(rent_rise), original])
+}
+
+test "a copy that its email corrects changes nothing" (carrier: Carrier, sample: Sample) {
+  for copied in [sample.text, "{sample.text}\nAmount: lots"] {
+    expect orders_after([carrier.email(sample.other, copied)])
+      == orders_after([plain_email(sample.other)])
+  }
+}
+
+test "only the same heading corrects a copy" (carrier: Carrier) {
+  expect is_told([carrier.email("Change order: gas\nAmount: 5", "Cancel order: gas")], 2, "gas")
+}
+
+test "a copy that's badly formed matches no saved instruction" (carrier: Carrier) {
+  for rest in ["\nEffective: June", "\nbut not until June", " Effective: 2027-06-01"] {
+    email = carrier.email(rent_rise, "Cancel order: gas{rest}")
+    expect is_told([email, plain_email("Cancel order: gas")], 2, "gas")
+  }
+}
+
+test "copied text with no correct heading is passed over" (carrier: Carrier) {
+  text = "Cancel order gas\nCancle order: gas\nPS: Cancel order: gas\nCancel order:\nAmount: 5"
+  expect orders_after([carrier.email(rent_rise, text)]) == orders_after([plain_email(rent_rise)])
+}
+
+test "an email that was joined to another with no Message-ID is a copy too" {
+  parts = with_attachment(rent_rise, attachment("image/png", ""), 0)
+  first =
+    each(plain_email(rent_rise), saved_email("3 Jan 2027 09:00 +0000", parts.body, parts.headers))
+  expect is_told(["{first}{header}\nCancel order: gas\n\n"], 2, "gas")
+}
+
+test "a copy with neither marks nor a header is refused by its order's name" {
+  body = "{rent_rise}\n\nBegin forwarded message:\n\nCancel order: gas"
+  expect is_told([plain_email(body)], 2, "gas")
+}
+
+test "other attachments aren't searched" {
+  kind = each("application/pdf", "text/html", "application/octet-stream; name=gas.doc")
+  parts = with_attachment(rent_rise, attachment(kind, "Cancel order: gas"), 0)
+  expect complaints_of([saved_email("3 Jan 2027 09:00 +0000", parts.body, parts.headers)]) == []
+}
