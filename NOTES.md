@@ -17,10 +17,6 @@
    one, as set out under "Other rules", which also refuses some honest prose. A request in a sentence,
    such as "Please also stop the rent", is prose. It's passed over if the email has an instruction too,
    and so is a date such as "With effect from 1 June". The alternative is to allow no prose at all.
-8. **Should an instruction that isn't the sender's own stop the run?** One in an attachment, in quoted
-   text or below an earlier email's `From:` header is passed over if the email has its own instruction
-   too. That includes a forwarded cancellation, and an email with no Message-ID that was added to the
-   mbox without a separator. The alternative is to refuse it unless another saved email gives it.
 9. **Should a new schedule take account of the old one?** It doesn't. Moving a payment from the 1st to
    the 15th, effective 10 March, reminds twice in March. Changing "quarterly on the 31st" to "monthly"
    on that date pays on the 10th. The alternative is to wait for the next period, and keep the day.
@@ -36,6 +32,8 @@
 5. No payment that's due within the horizon goes without a reminder.
 6. An email that can't be understood is never passed over in silence.
 7. Writing the reminders never destroys other mail, or leaves half a file.
+8. A quoted or forwarded instruction is never acted on, and is never the only copy without my being
+   told.
 
 ## Other rules
 - Order names match whatever their case and spacing. A name can't be used for a second order, even
@@ -62,11 +60,19 @@
 - A heading or a field, with its colon and a value, is refused in the middle of a line, as in
   `PS: Cancel order: gas`. So a name or a payee can't hold one.
 - An earlier email starts at a `From:` line outside an instruction, if that doesn't give a date and
-  a `Sent:`, `Date:` or `Subject:` line follows in its paragraph. Nothing below it is read. Any other
-  `From:` line is refused.
+  a `Sent:`, `Date:` or `Subject:` line follows in its paragraph. All below it is forwarded text. Any
+  other `From:` line is refused.
 - An instruction is refused if it's below any other line that seems to introduce an earlier email,
   unless `>` quoting comes straight after that line. Such a line ends in `wrote:`, says "original
   message" or "forwarded message", or has a date or a year along with a time or an `<address>`.
+  That holds even if a saved email gives the same one, since it may be the sender's own.
+- A copy of an instruction starts at a correct heading with a name, and ends at a blank line, another
+  heading or a change in the number of `>` marks. Its fields are compared by value, so `1,250` matches
+  `1250.00`, but a missing Effective line matches only a missing one. A copy that would be refused as
+  an instruction matches none, and a deleted email gives none.
+- An attachment is searched if its type is plain text or an email, or if it has no particular type and
+  its name ends in `.txt` or `.eml`. So are an attached email's own attachments, its HTML if it has no
+  plain text, and anything after an email's last part. Emails nested over 100 deep are refused.
 - An amount is above zero, with at most two decimal places. `1,25` and `1.250` are refused as
   unclear. A change replaces the currency along with the number.
 - A name or a payee has to be visible, and can't hold control characters. Byte-order marks and

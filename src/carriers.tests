@@ -182,9 +182,7 @@ test "copied text with no correct heading is passed over" (carrier: Carrier) {
 }
 
 test "an email that was joined to another with no Message-ID is a copy too" {
-  parts = with_attachment(rent_rise, attachment("image/png", ""), 0)
-  first =
-    each(plain_email(rent_rise), saved_email("3 Jan 2027 09:00 +0000", parts.body, parts.headers))
+  first = each(plain_email(rent_rise), carrying(attachment("image/png", "")))
   expect is_told(["{first}{header}\nCancel order: gas\n\n"], 2, "gas")
 }
 
@@ -195,6 +193,33 @@ test "a copy with neither marks nor a header is refused by its order's name" {
 
 test "other attachments aren't searched" {
   kind = each("application/pdf", "text/html", "application/octet-stream; name=gas.doc")
-  parts = with_attachment(rent_rise, attachment(kind, "Cancel order: gas"), 0)
-  expect complaints_of([saved_email("3 Jan 2027 09:00 +0000", parts.body, parts.headers)]) == []
+  expect complaints_of([carrying(attachment(kind, "Cancel order: gas"))]) == []
+}
+
+fn carrying(file: Content) -> Text {
+  parts = with_attachment(rent_rise, file, 0)
+  saved_email("3 Jan 2027 09:00 +0000", parts.body, parts.headers)
+}
+
+test "an attached email that's damaged is still searched" {
+  start = each("", "{header}Content-Type: multipart/mixed; boundary=lost\n\n")
+  expect is_told([carrying(encoded("message/rfc822", "{start}Cancel order: gas\n"))], 2, "gas")
+  expect complaints_of([carrying(encoded("message/rfc822", "{start}Hello there\n"))]) == []
+}
+
+test "an attached email's HTML is read in the lines that it shows" {
+  html = each(
+    "<p>Hello</p><p>Cancel\norder: gas</p>\n<p>Effective: 2027-02-10</p>",
+    "Hello<br>Cancel order: gas<br/>\nEffective: 2027-02-10<br><br>Thanks",
+    "<pre>Hello\n{Sample.cancel.text}\n\nThanks</pre>",
+  )
+  email = carrying(attachment("message/rfc822", "{header}Content-Type: text/html\n\n{html}"))
+  expect is_told([email], 2, "gas")
+  expect complaints_of([email, plain_email(Sample.cancel.text)]) == []
+}
+
+test "emails that are nested too deeply to search are refused" {
+  layer = "Content-Type: message/rfc822\nContent-Transfer-Encoding: quoted-printable\n"
+  file = Content { headers: layer, body: "{"{layer}\n".repeat(200)}\nCancel order: gas" }
+  expect is_told([carrying(file)], 2, "damaged")
 }

@@ -3,10 +3,15 @@
 import html
 import zone
 import extra/mime
+import html/appearance
+import ./copies { Copied }
 import ./instructions { Instruction }
 import ./orders { Source }
 
 pub data Email { source: Source, sent_at: Moment, instructions: List<Instruction> }
+
+// Copies aren't part of the Email, since they don't make it a different one.
+pub data Reading { email: Email, copies: List<Copied> }
 
 pub type Unreadable =
   | cut_short
@@ -16,7 +21,7 @@ pub type Unreadable =
   | no_plain_text
   | instruction_in_html
   | joined_email
-  | no_instruction
+  | no_instruction(copied: List<Text>)
   | overridden_change(Text)
   | mistake(instructions.Mistake)
 
@@ -30,15 +35,18 @@ Unreadable is Shown {
       :no_plain_text => "it has no plain text, and HTML and attachments aren't read"
       :instruction_in_html => "part of it is only in HTML, which isn't read, and has an instruction"
       :joined_email => "its text has a Message-ID line, so another email may have been joined to it"
-      :no_instruction =>
-        "it has no New order, Change order or Cancel order line, outside quoted or forwarded text"
+      :no_instruction(copied) => {
+        names = copied.map(name => "\"{name}\"").join(", ")
+        ending = if copied.is_empty() { "" } else { ", so nothing is done about {names}" }
+        "it has no New order, Change order or Cancel order line, outside quoted or forwarded text{ending}"
+      }
       :overridden_change(reference) => "one change to \"{reference}\" undoes another above it: give each date once, and the earliest first"
       :mistake(mistake) => "{mistake}"
     }
   }
 }
 
-pub fn parse(bytes: [u8]) -> Email {
+pub fn parse(bytes: [u8]) -> Reading {
   if not bytes.ends_with("\n") { fail Unreadable.cut_short }
 
   (message, problems) = mime.parse(bytes, mime.Limits {})
@@ -50,7 +58,10 @@ pub fn parse(bytes: [u8]) -> Email {
     zone.parse_email_date(message.headers.get_text("date") else "") else fail Unreadable.bad_date
   body = plain_text(message)
   found = instructions.parse(body) catch mistake { fail Unreadable.mistake(mistake) }
-  if found.is_empty() { fail Unreadable.no_instruction }
+  copied = copies.find(all_texts(message, bytes), found)
+  if found.is_empty() {
+    fail Unreadable.no_instruction(copied.map(each => each.reference))
+  }
 
   // The day is the sender's own, which may not be UTC's. RFC 5322 takes an unknown zone as UTC.
   local = date.local_time()
@@ -58,11 +69,13 @@ pub fn parse(bytes: [u8]) -> Email {
     fail Unreadable.overridden_change(reference)
   }
 
-  Email {
+  email = Email {
     source: Source { sender, sent: local.date },
     sent_at: date.moment() else local.date.at(local.time),
     instructions: found,
   }
+
+  Reading { email, copies: copied }
 }
 
 pub fn subject(bytes: [u8]) -> Text { mime.Headers.parse(bytes).get_text("subject") else "" }
@@ -76,8 +89,49 @@ fn sender_of(headers: mime.Headers) -> Text? {
 // An email that's added to the mbox without a separator line becomes the end of the one before it,
 // where it would pass for forwarded text, or come after the last part.
 fn has_joined_email(message: mime.Part, bytes: [u8]) -> Bool {
-  ending = bytes[message.parts.last()?.end else message.body_start..]
-  ending.split('\n').any(line => line.cut(':').0.equals_no_case_ascii("message-id"))
+  ending(message, bytes).split('\n').any(line => line.cut(':').0.equals_no_case_ascii("message-id"))
+}
+
+// What follows the last part, or the whole body if there are no parts.
+fn ending(message: mime.Part, bytes: [u8]) -> [u8] {
+  bytes[message.parts.last()?.end else message.body_start..]
+}
+
+// The email's text, and that of each attachment that's plain text or an email.
+fn all_texts(message: mime.Part, bytes: [u8], depth: Int = 0) -> List<Text> {
+  if depth > mime.Limits {}.max_depth {
+    fail Unreadable.damaged("{mime.RecoverableError.too_deep}")
+  }
+
+  var texts = message.body_parts("text/plain")
+    .map(part => if is_plain(part) { part.text_lossy() } else { without_markup(part) })
+
+  for file in message.attachments() {
+    match file_type(file) {
+      "text/plain" => texts.push(file.text_lossy())
+      "message/rfc822" | "message/global" => {
+        raw = file.decoded_body_lossy()
+        (attached, problems) = mime.parse(raw, mime.Limits {})
+        texts.append(all_texts(attached, raw, depth + 1))
+        if not problems.is_empty() { texts.push(raw.utf8_lossy()) }  // Parts may be missing.
+      }
+      else => {}
+    }
+  }
+
+  if message.is_multipart { texts.push(ending(message, bytes).utf8_lossy()) }
+  texts
+}
+
+// Some mail programs leave a file's type to its name.
+fn file_type(file: mime.Part) -> Text {
+  declared = file.headers.content_type()
+  if declared != "application/octet-stream" { return declared }
+  match (file.headers.file_name() else "").lower_ascii().cut_last('.').1 {
+    some("txt") => "text/plain"
+    some("eml") => "message/rfc822"
+    else => declared
+  }
 }
 
 fn plain_text(message: mime.Part) -> Text {
@@ -97,11 +151,25 @@ fn plain_text(message: mime.Part) -> Text {
 
 fn is_plain(part: mime.Part) -> Bool { part.headers.content_type() == "text/plain" }
 
+// The text of an HTML part, in the lines that a mail program would show.
 fn without_markup(part: mime.Part) -> Text {
-  var text = ""
+  var text = "", is_preformatted = false
   for token in html.tokens(part.text_lossy()) {
-    if token is :text(piece) { text.add(piece) }
+    match token {
+      :text(piece) => text.add(if is_preformatted { piece } else { piece.replace("\n", " ") })
+      :start(html.Tag { name: "br", .. }) => text.push('\n')
+      :start(html.Tag { name, .. }) | :end(name) => {
+        if name == "pre" { is_preformatted = token is :start(_) }
+        if appearance.separates_words(name) { end_line(edit text) }
+      }
+      :comment(_) => {}
+    }
   }
 
   text
+}
+
+fn end_line(edit text: Text) {
+  while text.ends_with(" ") { _ = text.pop() }
+  if not text.ends_with("\n") { text.push('\n') }
 }

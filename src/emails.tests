@@ -15,7 +15,7 @@ fn alternatives(ending: Str) -> Text {
 }
 
 test "the day is the sender's, and the instant allows for their zone" {
-  email = parse("{sender}{date}\nCancel order: a\n")
+  email = parse("{sender}{date}\nCancel order: a\n").email
   expect email.source == Source { sender: "ann@example.com", sent: day("2027-01-04") }
   expect email.sent_at == time.parse("2027-01-05T04:30:00Z")
 }
@@ -30,11 +30,11 @@ test "the body's encoding and character set are decoded" {
       ),
       mime_email("text/plain; charset=utf-8", "base64", "Q2hhbmdlIG9yZGVyOiBhCkFtb3VudDogwqMxMgo="),
     )
-  )
+  ).email
   expect email.instructions[0].action == :change(instructions.Changes { amount: money("£12") })
 }
 
-expect parse(alternatives("--b--")).instructions.size == 1
+expect parse(alternatives("--b--")).email.instructions.size == 1
 expect parse(alternatives("")) fails :damaged(_)
 
 expect parse(
@@ -45,7 +45,7 @@ expect parse(mime_email("text/html", "7bit", "Cancel order: a")) fails :no_plain
 expect parse("{date}\nCancel order: a\n") fails :bad_sender
 expect parse("{sender}{sender}{date}\nCancel order: a\n") fails :bad_sender
 expect parse("{sender}Date: yesterday\n\nCancel order: a\n") fails :bad_date
-expect parse("{sender}{date}\nPlease cancel the rent.\n") fails :no_instruction
+expect parse("{sender}{date}\nPlease cancel the rent.\n") fails :no_instruction([])
 expect parse("{sender}{date}\nChange order: a\n") fails :mistake(_)
 
 test "no damage makes it panic" (at: u8, noise: List<u8>) {
@@ -58,7 +58,7 @@ test "no damage makes it panic" (at: u8, noise: List<u8>) {
 
 test "a forwarded instruction is refused, since its date isn't the email's" {
   forwarded = "---------- Forwarded message ---------\nFrom: Bob\nDate: Monday\n\nCancel order: a\n"
-  expect parse("{sender}{date}\n{forwarded}") fails :no_instruction
+  expect parse("{sender}{date}\n{forwarded}") fails :no_instruction(["a"])
 }
 
 fn plain_beside(html: Str) -> Text {
@@ -69,14 +69,14 @@ fn plain_beside(html: Str) -> Text {
 test "an instruction in a part that's only HTML is refused, and a footer isn't" {
   html = each("<p>Cancel order: b</p>", "<b>CHANGE&nbsp;ORDER</b>: b", "New\n  order: b")
   expect parse(plain_beside(html)) fails :instruction_in_html
-  expect parse(plain_beside("<p>Registered in England</p>")).instructions.size == 1
+  expect parse(plain_beside("<p>Registered in England</p>")).email.instructions.size == 1
 }
 
 test "an email that was joined to the one before it is refused" {
   first = each("{sender}{date}\nCancel order: a\n", alternatives("--b--"))
   second = "{sender}{date}Message-Id: <2@example.com>\n\nCancel order: b\n"
   expect parse("{first}{each("", "\n", "\nFrom root\n")}{second}") fails :joined_email
-  expect parse(second).instructions.size == 1
+  expect parse(second).email.instructions.size == 1
 }
 
 test "markup doesn't hide an instruction or a field in a part that's only HTML" {

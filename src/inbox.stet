@@ -1,8 +1,10 @@
 // Turns the emails of an mbox into a book of orders.
 
 import time { Date }
+import unicode
 import extra/mbox
 import ./book { Book }
+import ./copies { Copied }
 import ./emails { Email }
 import ./instructions { Instruction }
 import ./marks
@@ -26,6 +28,7 @@ pub type Inbox {
   count: Int = 0,
   entries: List<Entry> = [],
   seen: Set<Email> = Set(),
+  carried: List<(Label, Copied)> = [],
   complaints: List<Complaint> = [],
 }
   claim every email in @seen { @entries.any(entry => entry.email == email) }
@@ -45,21 +48,32 @@ pub fn Inbox.add(edit self, message: mbox.Message) {
 
 fn Inbox.add_email(edit self, bytes: [u8]) {
   // An email is either kept or complained of, and none that came before it is forgotten.
-  claim if emails.parse(bytes) returns email {
-    @entries.any(entry => entry.email == email) and @complaints == old @complaints
+  claim if emails.parse(bytes) returns reading {
+    @entries.any(entry => entry.email == reading.email) and @complaints == old @complaints
   }
+
+  // The same goes for the copies that it carries, even if it counts as an email that's kept
+  // already.
+  claim if emails.parse(bytes) returns reading {
+    every copied in reading.copies { @carried.any(each => each.1 == copied) }
+  }
+
+  claim (old @carried).is_prefix_of(@carried)
 
   claim @complaints.size > old @complaints.size or emails.parse(bytes) returns _
   claim (old @entries).is_prefix_of(@entries) and (old @complaints).is_prefix_of(@complaints)
 
   @count += 1
   label = Label { number: @count, subject: emails.subject(bytes) }
-  email = emails.parse(bytes) catch reason {
+  reading = emails.parse(bytes) catch reason {
     @complaints.push(Complaint { label, reason: "{reason}" })
     return
   }
 
+  for copied in reading.copies { @carried.push((label, copied)) }
+
   // An email that was saved twice counts once.
+  email = reading.email
   if @seen.has(email) { return }
   @seen.add(email)
   @entries.push(Entry { label, email })
@@ -68,7 +82,10 @@ fn Inbox.add_email(edit self, bytes: [u8]) {
 // There's no book unless every email was understood, since the one that wasn't may be a
 // cancellation.
 pub fn Inbox.book(self) -> Book {
-  claim succeeds == (@complaints.is_empty() and not Book.apply failed _)
+  claim succeeds
+    == (@complaints.is_empty()
+      and (every (_, copied) in @carried { is_given(copied, @entries) })
+      and not Book.apply failed _)
 
   // The emails are applied in the order that they were sent.
   claim before apply_all(entries, _) {
@@ -93,13 +110,42 @@ pub fn Inbox.book(self) -> Book {
     }
   }
 
-  var complaints = @complaints
+  var complaints = @complaints + @only_copies()
   book = apply_all(@entries.sorted_by(entry => entry.email.sent_at), edit complaints)
   if not complaints.is_empty() {
     fail Rejected { complaints: complaints.sorted_by(complaint => complaint.label.number) }
   }
 
   book
+}
+
+// A complaint for each copy of an instruction that no saved email gives as its own.
+fn Inbox.only_copies(self) -> List<Complaint> {
+  claim result.is_empty() == every (_, copied) in @carried { is_given(copied, @entries) }
+
+  if @carried.is_empty() { return [] }
+  given = Set.of(@entries.flat_map(entry => entry.email.instructions.map(copies.comparable)))
+  var complaints = List<Complaint>()
+  for done, (label, copied) in @carried {
+    invariant complaints.is_empty()
+      == every (_, each) in @carried[..done] { is_given(each, @entries) }
+
+    if copied.instruction is some(each) and given.has(copies.comparable(each)) { continue }
+    reason = "it quotes, forwards or attaches an instruction for \"{copied.reference}\", which isn't acted on, and no saved email gives the same one"
+    complaints.push(Complaint { label, reason })
+  }
+
+  complaints
+}
+
+spec fn is_given(copied: Copied, entries: [Entry]) -> Bool {
+  copied.instruction is some(instruction) and any entry in entries {
+    any own in entry.email.instructions {
+      unicode.name_key(own.reference) == unicode.name_key(instruction.reference)
+        and own.effective == instruction.effective
+        and own.action == instruction.action
+    }
+  }
 }
 
 fn apply_all(entries: [Entry], edit complaints: List<Complaint>) -> Book {

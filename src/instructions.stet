@@ -20,11 +20,15 @@ pub type Action = open(payee: Text, amount: Amount, cadence: Cadence) | change(C
 
 pub data Changes { payee: Text? = none, amount: Amount? = none, cadence: Cadence? = none }
 
-// `line` is the line of the email that it's about.
-pub data Mistake { line: Text, problem: Problem }
+// `line` is the line of the email that it's about, and `below` is a later one that it casts doubt
+// on.
+pub data Mistake { line: Text, problem: Problem, below: Text? = none }
 
 Mistake is Shown {
-  fn text(self) -> Text { "\"{@line}\": {@problem.message}" }
+  fn text(self) -> Text {
+    ending = if @below is some(line) { ": \"{line}\"" } else { "" }
+    "\"{@line}\": {@problem.message}{ending}"
+  }
 }
 
 pub table Problem   | message: Str {
@@ -43,10 +47,10 @@ pub table Problem   | message: Str {
   cancel_with_terms | "a cancellation takes only an Effective date"
 }
 
-table Heading | label: Str {
-  open        | "new order"
-  change      | "change order"
-  cancel      | "cancel order"
+pub table Heading | label: Str {
+  open            | "new order"
+  change          | "change order"
+  cancel          | "cancel order"
 }
 
 type Field = payee | amount | schedule | effective
@@ -70,7 +74,7 @@ pub fn parse(body: Str) -> List<Instruction> {
     (label, value) = split_label(line)
     if heading_for(label) is some(heading) {
       if copy_start is some(start) and start < at {
-        fail Mistake { line: lines[start], problem: :unquoted_copy }
+        fail Mistake { line: lines[start], problem: :unquoted_copy, below: line }
       }
 
       reference = parse_name(value) else fail Mistake { line, problem: :bad_name }
@@ -108,7 +112,7 @@ fn without_quotes(lines: [Text]) -> List<Text> {
 }
 
 // Pasted text often brings a byte-order mark or a zero-width space, which nobody can see to remove.
-fn tidied(line: Str) -> Text {
+pub fn tidied(line: Str) -> Text {
   unicode.words(line.replace("\u{feff}", "").replace("\u{200b}", "")).join(" ")
 }
 
@@ -129,6 +133,12 @@ fn split_label(line: Str) -> (Text, Str) {
 
 fn heading_for(label: Str) -> Heading? {
   Heading.all.first_where(heading => heading.label == label)
+}
+
+// The heading on a tidied line, and the text after it.
+pub fn split_heading(line: Str) -> (Heading, Str)? {
+  (label, value) = split_label(line)
+  (try heading_for(label), value)
 }
 
 fn parse_name(text: Str) -> Text? {
@@ -165,6 +175,14 @@ fn Draft.finish(self) -> Instruction {
   }
 
   Instruction { reference: @reference, effective: @effective, action }
+}
+
+pub fn Instruction.heading(self) -> Heading {
+  match @action {
+    :open(_, _, _) => :open
+    :change(_) => :change
+    :cancel => :cancel
+  }
 }
 
 // With no Effective line, it's the day that the email was sent. A schedule that starts later delays

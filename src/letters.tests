@@ -117,7 +117,7 @@ fn check_recognized(name: Str, sender: Str) {
 test "any reminder is recognized, however a mail program has kept it" (name: Text, from: Text) {
   found = instructions.parse("Cancel order: a{name}") catch _ { return }
   email = "From: <a{from}@example.com>\nDate: 4 Jan 2027 09:00 +0000\n\nCancel order: a\n"
-  sender = (emails.parse(email) catch _ { return }).source.sender
+  sender = (emails.parse(email) catch _ { return }).email.source.sender
   check_recognized(found[0].reference, sender)
 }
 
