@@ -351,3 +351,35 @@ test "a reply may quote a saved email, and the mistake that it corrects" with sc
       == CommandResult { stdout: printed }
   })
 }
+
+test "moving the day neither doubles a month nor drops one" with scenarios {
+  opened = new_order("rent", "Acme", "1,250", "monthly on the 1st")
+    + new_order("gas", "Flame", "90", "monthly on the 20th")
+    + new_order("phone", "Ring", "40", "monthly on the 10th")
+    + new_order("cover", "Safe", "312", "quarterly on the 15th")
+  moved = change("rent", "Schedule: monthly on the 15th", "2027-03-10")
+    + change("gas", "Schedule: monthly on the 5th", "2027-03-10")
+    + change("phone", "Schedule: monthly on the 31st", "2027-03-10")
+    + change("cover", "Schedule: quarterly on the 20th", "2027-03-10")
+  printed = """
+    Payments due from 2027-03-01 to 2027-04-30
+
+    Order  Date                  Amount  Payee
+
+    rent   2027-03-01 Mon  GBP 1,250.00  Acme
+    rent   2027-04-15 Thu  GBP 1,250.00  Acme
+
+    gas    2027-03-20 Sat     GBP 90.00  Flame
+    gas    2027-04-05 Mon     GBP 90.00  Flame
+
+    phone  2027-03-31 Wed     GBP 40.00  Ring
+    phone  2027-04-30 Fri     GBP 40.00  Ring
+
+    cover  2027-04-20 Tue    GBP 312.00  Safe
+
+    """
+  with_tool(() => {
+    expect run_until_may([sent_on(4, opened), sent_on(5, moved)], "2027-03-01")
+      == CommandResult { stdout: printed }
+  })
+}
