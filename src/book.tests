@@ -1,3 +1,4 @@
+import time
 import ./helpers { day }
 
 const insurance =
@@ -44,4 +45,42 @@ test "repeating the schedule in a change doesn't move a payment" {
 test "a schedule that is changed before the order starts counts from the order's start" {
   expect due("{insurance}Change order: insurance\nSchedule: every 6 months")
     == "2027-01-31 300.00, 2027-07-31 300.00"
+}
+
+type Offset = Int where 0 <= it <= 150
+type Months = Int where 1 <= it <= 4
+
+// With no day, it only repeats the frequency.
+data Move { day: time.Day?, effective: Offset }
+type Moves = List<Move> where 1 <= it.size <= 5
+
+fn winter_day(offset: Offset) -> Date { day("2027-11-15").plus_days(offset) else panic("in range") }
+
+fn Book.dates_after(edit self, body: Str) -> List<Date> {
+  source = Source { sender: "ann@example.com", sent: day("2027-11-01") }
+  @apply(instructions.parse(body)[0], source)
+  horizon = orders.Horizon { first: day("2027-10-01"), last: day("2028-12-31") }
+  @orders()[0].reminders(horizon).map(reminder => reminder.date)
+}
+
+test "no moves of the day alter the months that are paid, or anything before they take effect" (
+  interval: Months,
+  first_day: time.Day,
+  start: Offset,
+  from: Offset?,
+  moves: Moves,
+) {
+  frequency = "Schedule: every {interval} months"
+  from_words = if from is some(offset) { " from {winter_day(offset)}" } else { "" }
+  schedule = "{frequency} on day {first_day}{from_words}\nEffective: {winter_day(start)}"
+  var book = Book()
+  var before = book.dates_after("New order: a\nPayee: b\nAmount: 5\n{schedule}")
+  for move in moves {
+    effective = winter_day(move.effective)
+    day_words = if move.day is some(number) { " on day {number}" } else { "" }
+    after = book.dates_after("Change order: a\n{frequency}{day_words}\nEffective: {effective}")
+    expect after.map(date => date.year_month()) == before.map(date => date.year_month())
+    expect after.filter(date => date < effective) == before.filter(date => date < effective)
+    before = after
+  }
 }

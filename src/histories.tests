@@ -34,7 +34,7 @@ data Wording { frequency: Frequency, on: (Weekday, time.Day)?, start: Page? }
 data Opening { effective: Page?, wording: Wording }
 
 // A change with no payee or schedule gives an amount, so that it's never empty.
-type Edit = change(Payee?, Pounds?, Wording?) | restate(Pounds) | cancel
+type Edit = change(Payee?, Pounds?, Wording?) | restate(Pounds) | move(Weekday, time.Day) | cancel
 
 type Delay = Int where 0 <= it <= 30
 data Step { days_later: Delay, name: Name, is_shouted: Bool, effective: Page?, change: Edit }
@@ -52,7 +52,15 @@ fn asked_day(wording: Wording) -> Int? {
   if wording.frequency.is_by_weeks { Int(weekday) + 1 } else { month_day }
 }
 
-// Leafs through the calendar, and marks the first matching day and every nth one after it.
+// The page for a day of the month that `page` is in, or for its last day if it's too short.
+fn page_in_month(page: Int, month_day: Int) -> Int {
+  var found = page - date_of(page).day + 1
+  while date_of(found).day < month_day and date_of(found + 1).day != 1 { found += 1 }
+  found
+}
+
+// Leafs through the calendar, and marks the first matching day and every nth one after it. It goes
+// on for a month past the end, since a payment there may be moved back.
 fn plan_for(wording: Wording, effective: Int) -> Plan {
   frequency = wording.frequency
   start = wording.start else effective
@@ -60,7 +68,7 @@ fn plan_for(wording: Wording, effective: Int) -> Plan {
   wanted = asked_day(wording) else own_day
 
   var due_pages = List<Int>(), matches = 0
-  for page in start..calendar_size {
+  for page in start..calendar_size + 31 {
     date = date_of(page)
     is_match = if frequency.is_by_weeks {
       date.weekday() == wanted
@@ -97,7 +105,21 @@ fn Calendar.choose_plan(edit self, wording: Wording, effective: Int) -> Int {
     return @plan_on(effective)
   }
 
-  @plans.push(plan_for(wording, max(effective, @start)))
+  first = max(effective, @start)
+  is_move = wording.start is none
+    and wording.frequency == current.frequency
+    and not current.frequency.is_by_weeks
+  if is_move and asked_day(wording) is some(new_day) {
+    due_pages = current.due_pages.map(page => {
+      moved = page_in_month(page, new_day)
+      if page >= first and moved >= first { moved } else { page }
+    })
+
+    @plans.push(Plan { frequency: current.frequency, day: new_day, due_pages })
+  } else {
+    @plans.push(plan_for(wording, first))
+  }
+
   @plans.size - 1
 }
 
@@ -111,6 +133,10 @@ fn Calendar.record(edit self, step: Step, sent: Int) -> Text {
     :restate(pounds) => {
       frequency = @plans[@plan_on(step.effective else sent)].frequency
       (none, pounds, Wording { frequency, on: none, start: none })
+    }
+    :move(weekday, month_day) => {
+      frequency = @plans[@plan_on(step.effective else sent)].frequency
+      (none, none, Wording { frequency, on: (weekday, month_day), start: none })
     }
     :cancel => {
       page = step.effective else sent
