@@ -17,9 +17,8 @@
    one, as set out under "Other rules", which also refuses some honest prose. A request in a sentence,
    such as "Please also stop the rent", is prose. It's passed over if the email has an instruction too,
    and so is a date such as "With effect from 1 June". The alternative is to allow no prose at all.
-9. **Should a new schedule take account of the old one?** It doesn't. Moving a payment from the 1st to
-   the 15th, effective 10 March, reminds twice in March. Changing "quarterly on the 31st" to "monthly"
-   on that date pays on the 10th. The alternative is to wait for the next period, and keep the day.
+9. **Should a new schedule take account of the old one?** Only if it just moves the day. Changing
+   "quarterly on the 31st" to "monthly" on 10 March pays on the 10th. The alternative is to keep the day.
 10. **Must an mbox end with a blank line?** No, since not every program writes one. So a file that's
     cut off exactly between two lines is accepted, even if that loses an Effective line.
 
@@ -34,14 +33,19 @@
 7. Writing the reminders never destroys other mail, or leaves half a file.
 8. A quoted or forwarded instruction is never acted on, and is never the only copy without my being
    told.
+9. Moving a monthly or quarterly order's day never adds a payment to a month or takes one away, and
+   changes nothing before its effective date.
 
 ## Other rules
 - Order names match whatever their case and spacing. A name can't be used for a second order, even
   after the first is cancelled.
 - A cancellation is final. The earliest effective date counts, and no amendment revives the order.
 - A change or a cancellation needs an order that was set up in an earlier email, or earlier in its own.
-- A new schedule starts afresh on the change's effective date, or the order's if that's later. One
-  that only repeats the schedule in effect keeps its dates, unless it says `from`.
+- A new schedule is compared with the one in effect on the change's effective date, or on the order's
+  if that's later. If it only repeats that one, with no `from`, it keeps its dates.
+- A cancellation applies to the dates as they were moved. So a move across its effective date decides
+  whether that month's payment is still due.
+- The reminder for a month that kept its old date through a move says so.
 - With no Effective line, a schedule's `from` date is the effective date if it's after the day sent.
 - The day that an email was sent is the one in its sender's time zone. "Today" is the machine's.
 - An effective date may be in the past.

@@ -5,7 +5,7 @@ import unicode
 import ./cadence { Cadence }
 import ./instructions { Changes, Instruction }
 import ./orders { Amendment, Order, Reminder, Source, Terms }
-import ./schedule { Schedule }
+import ./schedule { Schedule, is_same_month }
 
 // The keys are references, with differences of case taken out.
 pub type Book { by_key: Map<Text, Order> = Map() }
@@ -108,7 +108,9 @@ pub fn Book.apply(edit self, instruction: Instruction, source: Source) {
 fn changed_schedule(order: Order, cadence: Cadence, effective: Date) -> Schedule {
   start = max(effective, order.start)
   current = order.terms_on(start).schedule
-  if cadence.restates(current.rhythm) { current } else { cadence.schedule(start) }
+  if cadence.restates(current.rhythm) { return current }
+  if cadence.moved_day(current.rhythm) is some(day) { return current.moved_to(day, start) }
+  cadence.schedule(start)
 }
 
 // What follows says what an instruction means, for the claims of `Book.apply`.
@@ -171,11 +173,60 @@ spec fn is_changed(
     }
 }
 
-// A schedule that's only repeated keeps its dates. Any other starts afresh, once the order has
-// begun.
+// A schedule that's only repeated keeps its dates, and one with only a new day keeps its months.
+// Any other starts afresh, once the order has begun.
 spec fn schedule_after(was: Order, cadence: Cadence, effective: Date) -> Schedule {
   first_day = if effective < was.start { was.start } else { effective }
   in_effect = was.terms_on(first_day).schedule
   is_repeated = cadence.start is none and cadence.describes(in_effect.rhythm)
-  if is_repeated { in_effect } else { cadence.schedule(first_day) }
+  if is_repeated { return in_effect }
+  if cadence.moved_day(in_effect.rhythm) is some(day) { return in_effect.moved_to(day, first_day) }
+  cadence.schedule(first_day)
+}
+
+// Moving the day neither takes away a month's reminder nor gives it one. That leaves out a month
+// that a cancellation cuts short, and an order whose planned schedule the move replaces.
+pub proof fn moving_the_day_keeps_each_month(
+  was: Order,
+  now: Order,
+  effective: Date,
+  changes: Changes,
+  source: Source,
+  new_day: time.Day,
+  date: Date,
+) {
+  spec first_day = if effective < was.start { was.start } else { effective }
+  spec in_effect = was.terms_on(first_day).schedule
+
+  require is_changed(was, now, effective, changes, source)
+  require changes.cadence is some(cadence) and cadence.moved_day(in_effect.rhythm) == new_day
+  require every later: Date {
+    if later >= first_day { was.terms_on(later).schedule == in_effect }
+  }
+
+  require every last in was.cancellations { date.with_day(31) <= last }
+
+  claim if date < first_day { now.reminder_on(date) == was.reminder_on(date) }
+  claim is_due_in_month(now, date, first_day) == is_due_in_month(was, date, first_day)
+
+  // What's left of the month has just the one.
+  claim every other: Date {
+    if first_day <= date < other and is_same_month(date, other) {
+      now.reminder_on(date) is none or now.reminder_on(other) is none
+    }
+  }
+
+  moved = in_effect.moved_to(new_day, first_day)
+  prove every due: Date {
+    if due >= first_day and is_same_month(due, date) {
+      (was.reminder_on(due) is not none) == in_effect.falls_on(due)
+        and (now.reminder_on(due) is not none) == moved.falls_on(due)
+    }
+  }
+}
+
+spec fn is_due_in_month(order: Order, month: Date, first_day: Date) -> Bool {
+  any date: Date {
+    date >= first_day and is_same_month(date, month) and order.reminder_on(date) is not none
+  }
 }

@@ -84,3 +84,21 @@ test "no moves of the day alter the months that are paid, or anything before the
     before = after
   }
 }
+
+test "a later change in the same month doesn't undo a move, or pay that month again" {
+  gas = "New order: gas\nPayee: b\nAmount: 5\nSchedule: monthly on the 20th from 2027-07-01\n"
+  moved = "{gas}Change order: gas\nSchedule: monthly on the 5th\nEffective: 2027-07-10\n"
+  (schedule, effective, expected) = each(
+    ("monthly", "07-12", "2027-07-20 5.00, 2027-08-05 5.00"),
+    ("monthly on the 25th", "07-12", "2027-07-25 5.00, 2027-08-25 5.00"),
+    ("monthly on the 25th", "07-21", "2027-07-20 5.00, 2027-08-25 5.00"),
+  )
+  expect due("{moved}Change order: gas\nSchedule: {schedule}\nEffective: 2027-{effective}")
+    == expected
+}
+
+test "a cancellation applies to the day that a payment was moved to" {
+  moved = "Change order: insurance\nSchedule: quarterly on the 5th\nEffective: 2027-02-01\n"
+  expect due("{insurance}{moved}Cancel order: insurance\nEffective: 2027-04-10")
+    == "2027-01-31 300.00, 2027-04-05 300.00"
+}

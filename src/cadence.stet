@@ -38,7 +38,7 @@ pub spec fn Cadence.describes(self, rhythm: Rhythm) -> Bool {
 
 // Starts on the date after "from", or else on `effective`. A day that was left out is that date's.
 pub fn Cadence.schedule(self, effective: Date) -> Schedule {
-  claim result.start == (@start else effective)
+  claim result.start == (@start else effective) and result.kept is none
   claim @describes(result.rhythm)
   claim match @repeat {
     :weeks(interval, none) => result.rhythm == :weeks(interval, result.start.weekday())
@@ -66,6 +66,23 @@ pub fn Cadence.restates(self, current: Rhythm) -> Bool {
     (:months(interval, day), :months(old_interval, old_day)) =>
       interval == old_interval and (day else old_day) == old_day
     else => false
+  }
+}
+
+// The new day, if that's all that these words change in a rhythm by months.
+pub fn Cadence.moved_day(self, current: Rhythm) -> time.Day? {
+  claim every day: time.Day {
+    (result == day)
+      == (@start is none
+        and not @describes(current)
+        and current is :months(interval, _)
+        and @describes(:months(interval, day)))
+  }
+
+  match (@repeat, current) {
+    (:months(interval, some(day)), :months(old_interval, old_day))
+      if @start is none and interval == old_interval and day != old_day => day
+    else => none
   }
 }
 

@@ -96,7 +96,7 @@ fn body(reference: Str, reminder: Reminder) -> Text {
   terms = reminder.terms
   """
     A standing order is due on {zone.format("%A %-d %B %Y", reminder.date.start_of_day())}.
-    {short_month_note(reminder)}
+    {other_day_note(reminder)}
     Order:    {reference}
     Payee:    {terms.payee}
     Amount:   {terms.amount}
@@ -107,8 +107,11 @@ fn body(reference: Str, reminder: Reminder) -> Text {
     """
 }
 
-fn short_month_note(reminder: Reminder) -> Text {
-  if reminder.terms.schedule.rhythm is :months(_, day) and day != reminder.date.day {
+fn other_day_note(reminder: Reminder) -> Text {
+  :months(_, day) = reminder.terms.schedule.rhythm else return ""
+  if reminder.date != reminder.date.with_day(day) {
+    "The move to day {day} came too late for this month, so it keeps its old date.\n"
+  } else if day != reminder.date.day {
     "This month has no day {day}, so it falls on the last day.\n"
   } else {
     ""

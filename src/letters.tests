@@ -124,3 +124,17 @@ test "any reminder is recognized, however a mail program has kept it" (name: Tex
 test "a reminder with awkward names is recognized" {
   check_recognized(each("rent", "Müller 東京", "x".repeat(5000)), each("a@b", "a\u{0}\u{1b}\t@b"))
 }
+
+test "a month that kept its old date says so" {
+  var order = monthly("gas", 20)
+  effective = day("2027-02-10")
+  terms = order.terms_on(effective)
+  schedule = terms.schedule.moved_to(5, effective)
+  order.amend(orders.Amendment { effective, schedule, source: terms.source })
+  notes = mbox.parse(written([order])).map(message => {
+    text = mime.parse(message.bytes, mime.Limits {}).0.text_strict()
+    "{text.lines()[1]}"
+  })
+
+  expect notes == ["The move to day 5 came too late for this month, so it keeps its old date.", ""]
+}
