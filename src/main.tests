@@ -383,3 +383,35 @@ test "moving the day neither doubles a month nor drops one" with scenarios {
       == CommandResult { stdout: printed }
   })
 }
+
+test "a new frequency keeps the day, unless it says from" with scenarios {
+  opened = new_order("cover", "Safe", "312", "quarterly on the 31st")
+    + new_order("paper", "Quire", "80", "every Friday")
+    + new_order("rent", "Acme", "1,250", "monthly on the 1st")
+  changed = change("cover", "Schedule: monthly", "2027-03-10")
+    + change("paper", "Schedule: fortnightly", "2027-03-10")
+    + change("rent", "Schedule: monthly from 2027-03-15", "2027-03-10")
+  printed = """
+    Payments due from 2027-03-01 to 2027-04-30
+
+    Order  Date                  Amount  Payee
+
+    cover  2027-03-31 Wed    GBP 312.00  Safe
+    cover  2027-04-30 Fri    GBP 312.00  Safe
+
+    paper  2027-03-05 Fri     GBP 80.00  Quire
+    paper  2027-03-12 Fri     GBP 80.00  Quire
+    paper  2027-03-26 Fri     GBP 80.00  Quire
+    paper  2027-04-09 Fri     GBP 80.00  Quire
+    paper  2027-04-23 Fri     GBP 80.00  Quire
+
+    rent   2027-03-01 Mon  GBP 1,250.00  Acme
+    rent   2027-03-15 Mon  GBP 1,250.00  Acme
+    rent   2027-04-15 Thu  GBP 1,250.00  Acme
+
+    """
+  with_tool(() => {
+    expect run_until_may([sent_on(4, opened), sent_on(5, changed)], "2027-03-01")
+      == CommandResult { stdout: printed }
+  })
+}
