@@ -174,13 +174,18 @@ spec fn is_changed(
 }
 
 // A schedule that's only repeated keeps its dates, and one with only a new day keeps its months.
-// Any other starts afresh, once the order has begun.
+// Any other starts afresh, once the order has begun, and on the old day if it gives no day or
+// start.
 spec fn schedule_after(was: Order, cadence: Cadence, effective: Date) -> Schedule {
   first_day = if effective < was.start { was.start } else { effective }
   in_effect = was.terms_on(first_day).schedule
   is_repeated = cadence.start is none and cadence.describes(in_effect.rhythm)
   if is_repeated { return in_effect }
   if cadence.moved_day(in_effect.rhythm) is some(day) { return in_effect.moved_to(day, first_day) }
+  if cadence.start is none and cadence.on_day_of(in_effect.rhythm) is some(rhythm) {
+    return Schedule { start: first_day, rhythm }
+  }
+
   cadence.schedule(first_day)
 }
 

@@ -36,6 +36,16 @@ pub spec fn Cadence.describes(self, rhythm: Rhythm) -> Bool {
   }
 }
 
+// The interval that was written with the rhythm's day, if it gave no day and counts in the same
+// unit.
+pub spec fn Cadence.on_day_of(self, rhythm: Rhythm) -> Rhythm? {
+  match rhythm {
+    :weeks(_, weekday) if @repeat is :weeks(interval, none) => :weeks(interval, weekday)
+    :months(_, day) if @repeat is :months(interval, none) => :months(interval, day)
+    else => none
+  }
+}
+
 // Starts on the date after "from", or else on `effective`. A day that was left out is that date's.
 pub fn Cadence.schedule(self, effective: Date) -> Schedule {
   claim result.start == (@start else effective) and result.kept is none

@@ -61,11 +61,11 @@ fn page_in_month(page: Int, month_day: Int) -> Int {
 
 // Leafs through the calendar, and marks the first matching day and every nth one after it. It goes
 // on for a month past the end, since a payment there may be moved back.
-fn plan_for(wording: Wording, effective: Int) -> Plan {
+fn plan_for(wording: Wording, effective: Int, old_day: Int? = none) -> Plan {
   frequency = wording.frequency
   start = wording.start else effective
   own_day = if frequency.is_by_weeks { date_of(start).weekday() } else { date_of(start).day }
-  wanted = asked_day(wording) else own_day
+  wanted = asked_day(wording) else old_day else own_day
 
   var due_pages = List<Int>(), matches = 0
   for page in start..calendar_size + 31 {
@@ -106,9 +106,10 @@ fn Calendar.choose_plan(edit self, wording: Wording, effective: Int) -> Int {
   }
 
   first = max(effective, @start)
-  is_move = wording.start is none
-    and wording.frequency == current.frequency
-    and not current.frequency.is_by_weeks
+  is_alike =
+    wording.start is none and wording.frequency.is_by_weeks == current.frequency.is_by_weeks
+  is_move =
+    is_alike and wording.frequency == current.frequency and not current.frequency.is_by_weeks
   if is_move and asked_day(wording) is some(new_day) {
     due_pages = current.due_pages.map(page => {
       moved = page_in_month(page, new_day)
@@ -117,7 +118,7 @@ fn Calendar.choose_plan(edit self, wording: Wording, effective: Int) -> Int {
 
     @plans.push(Plan { frequency: current.frequency, day: new_day, due_pages })
   } else {
-    @plans.push(plan_for(wording, first))
+    @plans.push(plan_for(wording, first, if is_alike { current.day } else { none }))
   }
 
   @plans.size - 1
