@@ -17,8 +17,6 @@
    one, as set out under "Other rules", which also refuses some honest prose. A request in a sentence,
    such as "Please also stop the rent", is prose. It's passed over if the email has an instruction too,
    and so is a date such as "With effect from 1 June". The alternative is to allow no prose at all.
-9. **Should a new schedule take account of the old one?** Only if it just moves the day. Changing
-   "quarterly on the 31st" to "monthly" on 10 March pays on the 10th. The alternative is to keep the day.
 10. **Must an mbox end with a blank line?** No, since not every program writes one. So a file that's
     cut off exactly between two lines is accepted, even if that loses an Effective line.
 

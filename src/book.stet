@@ -110,7 +110,7 @@ fn changed_schedule(order: Order, cadence: Cadence, effective: Date) -> Schedule
   current = order.terms_on(start).schedule
   if cadence.restates(current.rhythm) { return current }
   if cadence.moved_day(current.rhythm) is some(day) { return current.moved_to(day, start) }
-  cadence.schedule(start)
+  cadence.keeping_day(current.rhythm).schedule(start)
 }
 
 // What follows says what an instruction means, for the claims of `Book.apply`.
@@ -174,8 +174,7 @@ spec fn is_changed(
 }
 
 // A schedule that's only repeated keeps its dates, and one with only a new day keeps its months.
-// Any other starts afresh, once the order has begun, and on the old day if it gives no day or
-// start.
+// Any other starts afresh once the order has begun, on the old day if it gives no day or start.
 spec fn schedule_after(was: Order, cadence: Cadence, effective: Date) -> Schedule {
   first_day = if effective < was.start { was.start } else { effective }
   in_effect = was.terms_on(first_day).schedule

@@ -102,3 +102,15 @@ test "a cancellation applies to the day that a payment was moved to" {
   expect due("{insurance}{moved}Cancel order: insurance\nEffective: 2027-04-10")
     == "2027-01-31 300.00, 2027-04-05 300.00"
 }
+
+test "a new frequency takes its day from the effective date only if the old one has none to give" {
+  weekly = "New order: a\nPayee: b\nAmount: 5\nSchedule: every Monday from 2027-08-09\n"
+  expect due("{weekly}Change order: a\nSchedule: monthly\nEffective: 2027-08-11")
+    == "2027-08-09 5.00, 2027-08-11 5.00"
+}
+
+test "a new frequency keeps the day that an order was just moved to" {
+  moved = "Change order: insurance\nSchedule: quarterly on the 5th\nEffective: 2027-07-10\n"
+  expect due("{insurance}{moved}Change order: insurance\nSchedule: monthly\nEffective: 2027-07-12")
+    == "2027-01-31 300.00, 2027-04-30 300.00, 2027-08-05 300.00"
+}

@@ -96,6 +96,19 @@ pub fn Cadence.moved_day(self, current: Rhythm) -> time.Day? {
   }
 }
 
+// Fills in a day that was left out from the rhythm that these words replace, unless they say
+// "from".
+pub fn Cadence.keeping_day(self, current: Rhythm) -> Cadence {
+  if @start is not none { return self }
+  repeat: Repeat = match (@repeat, current) {
+    (:weeks(interval, none), :weeks(_, weekday)) => :weeks(interval, weekday)
+    (:months(interval, none), :months(_, day)) => :months(interval, day)
+    else => @repeat
+  }
+
+  Cadence { repeat, start: none }
+}
+
 pub fn describe(rhythm: Rhythm) -> Text {
   match rhythm {
     :weeks(1, weekday) => "every {weekday_names[weekday - 1]}"

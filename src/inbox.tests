@@ -126,6 +126,12 @@ fn Change.paragraph(self, value: Int) -> Text {
   "Change order: {if @is_shouted { name.upper_ascii() } else { name }}\n{effective}{field}\n\n"
 }
 
+// An order goes from months to weeks at its first change of schedule, and then keeps that weekday.
+fn first_weekday(changes: [Change], change: Change) -> Int {
+  first = changes.first_where(other => other.is_gas == change.is_gas and other.term is :schedule)
+  (first else change).date().weekday()
+}
+
 test "every change in an email holds on its own date, or else the email is refused" (
   changes: Changes,
 ) {
@@ -148,7 +154,7 @@ test "every change in an email holds on its own date, or else the email is refus
     match change.term {
       :payee => expect terms.payee == "{at + 1}"
       :amount => expect "{terms.amount}" == "{at + 1}.00"
-      :schedule => expect terms.schedule.rhythm == :weeks(at + 1, change.date().weekday())
+      :schedule => expect terms.schedule.rhythm == :weeks(at + 1, first_weekday(changes, change))
     }
   }
 }
