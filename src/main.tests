@@ -415,3 +415,31 @@ test "a new frequency keeps the day, unless it says from" with scenarios {
       == CommandResult { stdout: printed }
   })
 }
+
+test "a planned change that a later email replaced is noted" with scenarios {
+  gas_rise = change("gas", "Amount: GBP 99", "2027-04-01")
+  later = change("rent", "Amount: GBP 1,100", "2027-02-01")
+    + change("gas", "Amount: GBP 80", "2027-03-01")
+    + gas_rise
+  printed = """
+    Payments due from 2027-01-07 to 2027-04-30
+
+    Order  Date                  Amount  Payee
+
+    rent   2027-01-31 Sun  GBP 1,250.00  Acme
+    rent   2027-02-28 Sun  GBP 1,100.00  Acme
+    rent   2027-03-31 Wed  GBP 1,100.00  Acme
+    rent   2027-04-30 Fri  GBP 1,100.00  Acme
+
+    gas    2027-02-05 Fri     GBP 90.00  Flame
+    gas    2027-03-05 Fri     GBP 80.00  Flame
+    gas    2027-04-05 Mon     GBP 99.00  Flame
+
+    Note: a later email replaced the change to rent from 2027-04-01.
+
+    """
+  with_tool(() => {
+    saved = [sent_on(4, rent_and_gas()), sent_on(5, rent_rise() + gas_rise), sent_on(6, later)]
+    expect run_until_may(saved) == CommandResult { stdout: printed }
+  })
+}
