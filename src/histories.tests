@@ -43,7 +43,19 @@ type Steps = List<Step> where it.size <= 10
 // `day` is a weekday's number or a day of the month.
 data Plan { frequency: Frequency, day: Int, due_pages: List<Int> }
 data Entry { payee: Payee, pounds: Int, plan: Int, instructed: Int }
-data Calendar { start: Int, last: Int?, plans: List<Plan>, pages: List<Entry> }
+type Term = payee | pounds | plan
+
+// A change is pencilled in on its effective page, once for each term that it gives. It's struck out
+// if the last change to write over it is from an earlier page.
+data Pencilled { page: Int, term: Term, is_struck_out: Bool = false }
+
+data Calendar {
+  start: Int,
+  last: Int?,
+  plans: List<Plan>,
+  pages: List<Entry>,
+  pencilled: List<Pencilled> = [],
+}
 
 fn date_of(page: Int) -> Date { day("2027-12-01").plus_days(page) else panic("in range") }
 
@@ -124,6 +136,14 @@ fn Calendar.choose_plan(edit self, wording: Wording, effective: Int) -> Int {
   @plans.size - 1
 }
 
+fn Calendar.pencil_in(edit self, page: Int, term: Term) {
+  for edit earlier in @pencilled {
+    if earlier.term == term and earlier.page >= page { earlier.is_struck_out = earlier.page > page }
+  }
+
+  @pencilled.push(Pencilled { page, term })
+}
+
 // Writes the step on the calendar, and returns it as an instruction.
 fn Calendar.record(edit self, step: Step, sent: Int) -> Text {
   name = if step.is_shouted { step.name.name.upper_ascii() } else { "{step.name}" }
@@ -154,6 +174,10 @@ fn Calendar.record(edit self, step: Step, sent: Int) -> Text {
     text.add(schedule_line(given))
     plan = @choose_plan(given, effective)
   }
+
+  if payee is not none { @pencil_in(effective, :payee) }
+  if pounds is not none { @pencil_in(effective, :pounds) }
+  if wording is not none { @pencil_in(effective, :plan) }
 
   for edit entry in @pages[effective..] {
     entry = Entry {
@@ -203,6 +227,15 @@ fn expected_rows(calendars: [Calendar]) -> List<Text> {
 
     if calendar.last is some(page) { rows.push("{name} {date_of(page)} cancelled") }
     if rows.size == earlier_rows { rows.push("{name} nothing due") }
+  }
+
+  for name in Name.all {
+    calendar = calendars[Int(name)]
+    for page in 0..=(calendar.last else calendar_size) {
+      if calendar.pencilled.any(each => each.page == page and each.is_struck_out) {
+        rows.push("note: a later email replaced the change to {name} from {date_of(page)}.")
+      }
+    }
   }
 
   rows
