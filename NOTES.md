@@ -5,9 +5,6 @@
    prose isn't safe, so an instruction is a short paragraph of `Name: value` lines.
 2. **What is "in order"?** The order in which the emails were sent, by their Date headers, since
    staff may save them in any order. Emails sent at the same instant go by their place in the mbox.
-3. **Which of two amendments wins?** The one sent later, from its own effective date on, even over
-   an earlier email whose effective date is further off. That lets an email correct an earlier one.
-   Within one email, changes to the same term of an order have to be in date order, or it's refused.
 4. **Is there a reminder on a cancellation's effective date?** Yes. The spec only rules out those
    after it.
 5. **Is "every second Friday" fortnightly?** Yes. It isn't the second Friday of each month.
@@ -37,6 +34,7 @@
 ## Other rules
 - Order names match whatever their case and spacing. A name can't be used for a second order, even
   after the first is cancelled.
+- A replaced change is noted even if the later email gives the same value, or only repeats a schedule.
 - A cancellation is final. The earliest effective date counts, and no amendment revives the order.
 - A change or a cancellation needs an order that was set up in an earlier email, or earlier in its own.
 - A new schedule is compared with the one in effect on the change's effective date, or on the order's

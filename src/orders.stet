@@ -19,6 +19,16 @@ pub data Amendment {
   source: Source,
 }
 
+type Term = payee | amount | schedule
+
+fn Amendment.gives(self, term: Term) -> Bool {
+  match term {
+    :payee => @payee is not none
+    :amount => @amount is not none
+    :schedule => @schedule is not none
+  }
+}
+
 // The days to write reminders for, including both ends.
 pub data Horizon { first: Date, last: Date }
 
@@ -96,6 +106,28 @@ pub fn Order.terms_on(self, date: Date) -> Terms {
 fn Order.schedule_on(self, date: Date) -> Schedule {
   latest = @amendments.last_where(each => each.effective <= date and each.schedule is not none)
   latest?.schedule else @original.schedule
+}
+
+// The effective dates, in order, of the changes that lost a term to a later one with an earlier
+// date. A change that's after a cancellation had nothing to lose.
+pub fn Order.replaced_changes(self, horizon: Horizon) -> List<Date> {
+  last = min(horizon.last, @last_day() else horizon.last)
+  var dates = List<Date>()
+  for change in @amendments {
+    date = change.effective
+    if date < horizon.first or date > last { continue }
+    if Term.all.any(term => change.gives(term) and @is_from_before(term, date)) { dates.push(date) }
+  }
+
+  dates.sort()
+  dates.dedup()
+  dates
+}
+
+// Whether the term that's in effect on a date comes from an amendment with an earlier one.
+fn Order.is_from_before(self, term: Term, date: Date) -> Bool {
+  latest = @amendments.last_where(each => each.effective <= date and each.gives(term))
+  latest is some(amendment) and amendment.effective < date
 }
 
 // Asking about each date once is what keeps an old and a new schedule from both claiming it.

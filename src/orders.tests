@@ -76,3 +76,20 @@ test "an amendment neither starts an order early nor revives it" {
   order.amend(new_amount("2027-03-01", "950"))
   expect due(order) == "2027-01-15 900.00"
 }
+
+fn replaced(order: Order, first: Str, last: Str) -> Text {
+  dates = order.replaced_changes(Horizon { first: day(first), last: day(last) })
+  dates.map(date => "{date}").join(" ")
+}
+
+test "a replaced change is listed once, if it's within the horizon and not after a cancellation" {
+  var order = rent()
+  for effective in ["2027-05-01", "2027-04-01", "2027-04-01", "2027-02-01"] {
+    order.amend(new_amount(effective, "950"))
+  }
+
+  expect replaced(order, "2027-04-01", "2027-05-01") == "2027-04-01 2027-05-01"
+  expect replaced(order, "2027-04-02", "2027-04-30") == ""
+  order.cancel(day("2027-04-01"))
+  expect replaced(order, "2027-01-01", "2027-12-31") == "2027-04-01"
+}

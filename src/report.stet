@@ -14,7 +14,19 @@ pub fn table_of(all_orders: [Order], horizon: Horizon) -> Text {
   }
 
   columns = unicode.format_table(rows, [:left, :left, :right, :left])
-  "Payments due from {horizon.first} to {horizon.last}\n\n{columns}"
+  "Payments due from {horizon.first} to {horizon.last}\n\n{columns}{notes_on(all_orders, horizon)}"
+}
+
+// These follow the table, after a blank line.
+fn notes_on(all_orders: [Order], horizon: Horizon) -> Text {
+  var notes = ""
+  for order in all_orders {
+    for date in order.replaced_changes(horizon) {
+      notes.add("Note: a later email replaced the change to {order.reference} from {date}.\n")
+    }
+  }
+
+  if notes.is_empty() { "" } else { "\n{notes}" }
 }
 
 // Every order has at least one row, so that staff can see that its emails were read.
