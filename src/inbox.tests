@@ -196,3 +196,8 @@ test "an email is left out just when a mail program has marked it deleted" {
 }
 
 test "a folder's own data isn't an email" { expect march_rent(folder_data + rent()) == "900.00" }
+
+test "an email in Gmail's bin, or a draft, is left out" {
+  labels = each("X-Gmail-Labels: Opened,Trash\n", "X-Gmail-Labels: Drafts\n")
+  expect march_rent(rent() + new_amount("2 Jan 2027 09:00 +0000", "5", labels)) == "900.00"
+}
