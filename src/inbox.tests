@@ -201,3 +201,25 @@ test "an email in Gmail's bin, or a draft, is left out" {
   labels = each("X-Gmail-Labels: Opened,Trash\n", "X-Gmail-Labels: Drafts\n")
   expect march_rent(rent() + new_amount("2 Jan 2027 09:00 +0000", "5", labels)) == "900.00"
 }
+
+table GmailLabel | text: Str           | discards: Bool {
+  trash          | "Trash"             | true
+  draft          | "Draft"             | true
+  drafts         | "Drafts"            | true
+  opened         | "Opened"            | false
+  longer         | "Trash collection"  | false
+  bank           | "Bank Drafts"       | false
+  nested         | "Bills/Trash"       | false
+  accented       | "Geöffnet"          | false
+  with_commas    | "\"Gas,Trash,Oil\"" | false
+}
+
+type GmailLabels = List<GmailLabel> where it.size <= 5
+
+test "an email is left out just when one whole label discards it" (labels: GmailLabels) {
+  value = labels.map(label => label.text).join(each(",", ", ", " ,\n "))
+  encoded = "=?UTF-8?B?{codec.base64(value.replace("\n", ""))}?="
+  headers = "{each("X-Gmail-Labels", "x-gmail-labels")}: {each(value, encoded)}\nKeywords: Trash\n"
+  expect march_rent(rent() + new_amount("2 Jan 2027 09:00 +0000", "910", headers))
+    == if labels.any(label => label.discards) { "900.00" } else { "910.00" }
+}
