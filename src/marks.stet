@@ -9,12 +9,27 @@ const status_letters = ascii_set("ADFT ")
 // Mail programs keep a deleted email in the file, marked, until they compact it.
 pub fn is_deleted(message: mbox.Message) -> Bool {
   headers = mime.Headers.parse(message.bytes)
+  if headers.get_all("x-gmail-labels").any(has_discarding_label) { return true }
+
   var marked = mbox.Message { bytes: [] }
   for field in headers.fields() {
     if not is_senders_status(field) { marked.bytes.extend(field.raw) }
   }
 
   marked.take_flags().standard.has(:deleted)
+}
+
+fn has_discarding_label(value: [u8]) -> Bool {
+  // Gmail puts quotes around a label that has a comma of its own.
+  text = mime.decode_header_text(value)
+  pieces = text.split('"').list()
+  var labels = ""
+  for at, piece in pieces {
+    is_quoted = at % 2 == 1 and at + 1 < pieces.size
+    labels.add(if is_quoted { "\"\"" } else { piece })
+  }
+
+  labels.split(',').any(label => label.trim() is "Trash" | "Draft" | "Drafts")
 }
 
 // Such as "X-Status: APPROVED", whose D doesn't mean deleted.
