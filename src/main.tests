@@ -443,3 +443,27 @@ test "a planned change that a later email replaced is noted" with scenarios {
     expect run_until_may(saved) == CommandResult { stdout: printed }
   })
 }
+
+test "soft hyphens don't hide a heading, among mail that was discarded" with scenarios {
+  printed = """
+    Payments due from 2027-01-07 to 2027-04-30
+
+    Order  Date                        Amount  Payee
+
+    rent   2027-01-31 Sun        GBP 1,250.00  Acme
+    rent   2027-02-28 Sun        GBP 1,250.00  Acme
+    rent   2027-03-31 Wed        GBP 1,250.00  Acme
+    rent   2027-04-30 Fri        GBP 1,300.00  Acme
+
+    gas    2027-01-06 cancelled
+
+    """
+  with_tool(() => {
+    expect run_until_may([
+      sent_on(3, rent_and_gas(), "X-Gmail-Labels: Inbox,Trash collection\n"),
+      sent_on(4, "Cancel order: rent", "X-Gmail-Labels: Opened,Trash\n"),
+      sent_on(5, change("rent", "Amount: GBP 5", "2027-02-01"), "X-Gmail-Labels: Drafts\n"),
+      sent_on(6, "{rent_rise()}Can\u{ad}cel or\u{ad}der: gas"),
+    ]) == CommandResult { stdout: printed }
+  })
+}
