@@ -223,3 +223,9 @@ test "emails that are nested too deeply to search are refused" {
   file = Content { headers: layer, body: "{"{layer}\n".repeat(200)}\nCancel order: gas" }
   expect is_told([carrying(file)], 2, "damaged")
 }
+
+test "an invisible character doesn't hide a copy" (carrier: Carrier) {
+  for mark in ["\u{ad}", "\u{200e}", "\u{2060}"] {
+    expect is_told([carrier.email(rent_rise, "{mark}Can{mark}cel or{mark}der: gas")], 2, "gas")
+  }
+}

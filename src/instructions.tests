@@ -168,3 +168,23 @@ test "a slip is noticed below any finished sentence, however long" (words: u8) {
   above = "One {"more ".repeat(words)}thing{each(".", ":", "!", "?")}"
   expect problem("{above}\n{each("cancel order b", "effective 1 June")}") is not none
 }
+
+test "the invisible characters that pasting brings are dropped, wherever they are" {
+  mark = each("\u{ad}", "\u{200b}", "\u{feff}")
+  body = "Change order: gas\nPayee: Flame\nAmount: 95\nSchedule: monthly\nEffective: 2027-03-01"
+  expect parse(body.char_list().map(c => "{c}").join(mark)) == parse(body)
+}
+
+test "no invisible character hides a heading or a field" {
+  for number in 0..0xe1000 {
+    mark = Char.of(u32(number)) else continue
+    if not unicode.is_default_ignorable(mark) { continue }
+
+    for line in ["Can~cel or~der: b", "Ef~fec~tive: 1 June"] {
+      hidden = line.replace("~", "{mark}")
+      expect mentions_instruction(hidden)
+      found = parse("Cancel order: a\n\n{hidden}") catch _ { continue }
+      expect found == [cancel("a"), cancel("b")]
+    }
+  }
+}
