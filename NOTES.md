@@ -76,8 +76,9 @@
   plain text, and anything after an email's last part. Emails nested over 100 deep are refused.
 - An amount is above zero, with at most two decimal places. `1,25` and `1.250` are refused as
   unclear. A change replaces the currency along with the number.
-- A name or a payee has to be visible, and can't hold control characters. Byte-order marks and
-  zero-width spaces are dropped.
+- A name or a payee has to be visible, and can't hold control characters. Byte-order marks,
+  zero-width spaces and soft hyphens are dropped. A heading or a field's label with any other invisible
+  character in it is refused.
 - Payments aren't moved for weekends or holidays.
 - A reminder is dated noon, local time, on the day that the payment is due. The mbox is in date
   order, and then in the order that the orders were set up, which is also the table's order.

@@ -100,7 +100,7 @@ pub fn parse(body: Str) -> List<Instruction> {
 // Whether a heading's words or a field's label are anywhere in some text whose lines and spaces
 // can't be relied on.
 pub fn mentions_instruction(text: Str) -> Bool {
-  squeezed = tidied(text).replace(" ", "").lower_ascii()
+  squeezed = lookalikes.visible(tidied(text)).replace(" ", "").lower_ascii()
   Heading.all.any(heading => squeezed.contains(heading.label.replace(" ", "")))
     or Field.all.any(field => squeezed.contains("{field.name}:"))
 }
@@ -111,9 +111,11 @@ fn without_quotes(lines: [Text]) -> List<Text> {
   lines.map(line => if replies.is_quoted(line) or line == "--" { "" } else { line })
 }
 
-// Pasted text often brings a byte-order mark or a zero-width space, which nobody can see to remove.
+// Pasted text often brings a byte-order mark, a zero-width space or a soft hyphen, which nobody can
+// see to remove.
 pub fn tidied(line: Str) -> Text {
-  unicode.words(line.replace("\u{feff}", "").replace("\u{200b}", "")).join(" ")
+  unicode.words(line.replace("\u{feff}", "").replace("\u{200b}", "").replace("\u{ad}", ""))
+    .join(" ")
 }
 
 // Outlook doesn't quote an earlier email, and puts a copy of its header above it instead. Nothing
@@ -135,10 +137,10 @@ fn heading_for(label: Str) -> Heading? {
   Heading.all.first_where(heading => heading.label == label)
 }
 
-// The heading on a tidied line, and the text after it.
+// The heading that a tidied line appears to have, and the text after it.
 pub fn split_heading(line: Str) -> (Heading, Str)? {
   (label, value) = split_label(line)
-  (try heading_for(label), value)
+  (try heading_for(lookalikes.visible(label).trim()), value)
 }
 
 fn parse_name(text: Str) -> Text? {
