@@ -467,3 +467,13 @@ test "soft hyphens don't hide a heading, among mail that was discarded" with sce
     ]) == CommandResult { stdout: printed }
   })
 }
+
+test "a cancellation with a mistyped year stops the run" with scenarios {
+  with_tool(() => {
+    result = run_until_may([
+      sent_on(4, new_order("rent", "Acme", "1,250", "monthly on the 31st")),
+      sent_on(5, "Cancel order: rent\nEffective: 2207-02-10"),
+    ])
+    expect is_refused_for(result, "2207-02-10")
+  })
+}
