@@ -88,3 +88,32 @@ test "markup doesn't hide an instruction or a field in a part that's only HTML" 
   )
   expect parse(plain_beside(html)) fails :instruction_in_html
 }
+
+// It's sent in the last hour of 2027, when it's 2028 in UTC.
+fn check_year(year: time.Year) {
+  written = "{year.zero_pad(4)}-06-01"
+  opening = "New order: a\nPayee: b\nAmount: 5\nSchedule: monthly"
+  for instruction in [
+    "Cancel order: a\nEffective: {written}",
+    "Change order: a\nAmount: 5\nEffective: {written}",
+    "Change order: a\nSchedule: weekly from {written}",
+    "Change order: a\nSchedule: weekly from {written}\nEffective: 2028-01-01",
+    "Change order: a\nSchedule: weekly from 2028-01-01\nEffective: {written}",
+    "{opening}\nEffective: {written}",
+    "{opening} from {written}\nEffective: 2028-01-01",
+  ] {
+    email = "{sender}Date: 31 Dec 2027 23:30 -0500\n\nCancel order: z\n{instruction}\n"
+    _ = parse(email) catch reason {
+      expect year is not 1977..=2077 and "{reason}".contains(written)
+      continue
+    }
+
+    expect year is 1977..=2077
+  }
+}
+
+test "a date is refused just when its year is over 50 from the year sent" (year: time.Year) {
+  check_year(year)
+}
+
+test "50 years either way is the limit" { check_year(each(27, 1976, 1977, 2077, 2078)) }
