@@ -1,6 +1,7 @@
 // Decodes one saved email into its sender, its date and its instructions.
 
 import html
+import time { Date }
 import zone
 import extra/mime
 import html/appearance
@@ -22,6 +23,7 @@ pub type Unreadable =
   | instruction_in_html
   | joined_email
   | no_instruction(copied: List<Text>)
+  | far_date(Date)
   | overridden_change(Text)
   | mistake(instructions.Mistake)
 
@@ -40,6 +42,7 @@ Unreadable is Shown {
         ending = if copied.is_empty() { "" } else { ", so nothing is done about {names}" }
         "it has no New order, Change order or Cancel order line, outside quoted or forwarded text{ending}"
       }
+      :far_date(date) => "\"{date}\" is more than {instructions.max_years_away} years from the year that the email was sent"
       :overridden_change(reference) => "one change to \"{reference}\" undoes another above it: give each date once, and the earliest first"
       :mistake(mistake) => "{mistake}"
     }
@@ -65,6 +68,7 @@ pub fn parse(bytes: [u8]) -> Reading {
 
   // The day is the sender's own, which may not be UTC's. RFC 5322 takes an unknown zone as UTC.
   local = date.local_time()
+  if instructions.find_far_date(found, local.date) is some(far) { fail Unreadable.far_date(far) }
   if instructions.find_overridden(found, local.date) is some(reference) {
     fail Unreadable.overridden_change(reference)
   }

@@ -14,6 +14,8 @@ import ./cadence { Cadence }
 import ./lookalikes
 import ./replies
 
+pub const max_years_away = 50
+
 pub data Instruction { reference: Text, effective: Date?, action: Action }
 
 pub type Action = open(payee: Text, amount: Amount, cadence: Cadence) | change(Changes) | cancel
@@ -190,13 +192,26 @@ pub fn Instruction.heading(self) -> Heading {
 // With no Effective line, it's the day that the email was sent. A schedule that starts later delays
 // that, or else "monthly from June" would stop the old schedule's payments in the meantime.
 pub fn Instruction.effective_date(self, sent: Date) -> Date {
-  schedule_start: Date? = match @action {
+  @effective else max(sent, @schedule_start() else sent)
+}
+
+fn Instruction.schedule_start(self) -> Date? {
+  match @action {
     :open(_, _, cadence) => cadence.start
     :change(changes) => changes.cadence?.start
     :cancel => none
   }
+}
 
-  @effective else max(sent, schedule_start else sent)
+// A date whose year is so far from the year sent that it must have been mistyped.
+pub fn find_far_date(found: [Instruction], sent: Date) -> Date? {
+  for instruction in found {
+    for given in [instruction.effective, instruction.schedule_start()] {
+      if given is some(date) and (date.year - sent.year).abs() > max_years_away { return date }
+    }
+  }
+
+  none
 }
 
 // The name of an order whose change would never take effect, because one further down the same
