@@ -1,21 +1,7 @@
 # Notes
 
 ## Open questions about the spec
-1. **What does an instruction email look like?** The spec doesn't say. Guessing at payments from
-   prose isn't safe, so an instruction is a short paragraph of `Name: value` lines.
-2. **What is "in order"?** The order in which the emails were sent, by their Date headers, since
-   staff may save them in any order. Emails sent at the same instant go by their place in the mbox.
-4. **Is there a reminder on a cancellation's effective date?** Yes. The spec only rules out those
-   after it.
-5. **Is "every second Friday" fortnightly?** Yes. It isn't the second Friday of each month.
-6. **Who may amend or cancel an order?** Any sender, since staff choose which emails to save and a
-   From header proves nothing. Each reminder names the sender of its latest instruction.
-7. **When is a line prose, and when is it a mistyped instruction?** It's refused if it looks like
-   one, as set out under "Other rules", which also refuses some honest prose. A request in a sentence,
-   such as "Please also stop the rent", is prose. It's passed over if the email has an instruction too,
-   and so is a date such as "With effect from 1 June". The alternative is to allow no prose at all.
-10. **Must an mbox end with a blank line?** No, since not every program writes one. So a file that's
-    cut off exactly between two lines is accepted, even if that loses an Effective line.
+None.
 
 ## Rules that must always hold
 1. If a month lacks the day that I asked for, I'm reminded on its last day, and the next month goes
@@ -32,11 +18,16 @@
    changes nothing before its effective date.
 
 ## Other rules
+- Emails apply in the order that they were sent, by their Date headers. Those sent at the same instant
+  go by their place in the mbox.
+- Any sender may amend or cancel an order. Each reminder names the sender of its latest instruction.
+- "Every second Friday" is fortnightly, and not the second Friday of each month.
 - Order names match whatever their case and spacing. A name can't be used for a second order, even
   after the first is cancelled.
-- A replaced change is noted even if the later email gives the same value, or only repeats a schedule.
 - A cancellation is final. The earliest effective date counts, and no amendment revives the order.
 - A change or a cancellation needs an order that was set up in an earlier email, or earlier in its own.
+- Within one email, changes to the same term of an order have to be in date order, or it's refused.
+- A replaced change is noted even if the later email gives the same value, or only repeats a schedule.
 - A new schedule is compared with the one in effect on the change's effective date, or on the order's
   if that's later. If it only repeats that one, with no `from`, it keeps its dates.
 - A cancellation applies to the dates as they were moved. So a move across its effective date decides
@@ -45,7 +36,8 @@
 - With no Effective line, a schedule's `from` date is the effective date if it's after the day sent.
 - The day that an email was sent is the one in its sender's time zone. "Today" is the machine's.
 - An effective date may be in the past.
-- An email that was saved twice counts once. Copies have the same sender, instant and instructions.
+- An email that was saved twice counts once. Two count as one if they have the same sender, instant
+  and instructions.
 - An email that a mail program marked deleted is left out. A word, as in `X-Status: APPROVED`, isn't
   such a mark. One whose `X-Gmail-Labels` has the whole label Trash, Draft or Drafts, in just that
   case, is left out too. A comma inside quotes doesn't end a label.
