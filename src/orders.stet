@@ -112,22 +112,28 @@ fn Order.schedule_on(self, date: Date) -> Schedule {
 // date. A change that's after a cancellation had nothing to lose.
 pub fn Order.replaced_changes(self, horizon: Horizon) -> List<Date> {
   last = min(horizon.last, @last_day() else horizon.last)
-  var dates = List<Date>()
-  for change in @amendments {
-    date = change.effective
-    if date < horizon.first or date > last { continue }
-    if Term.all.any(term => change.gives(term) and @is_from_before(term, date)) { dates.push(date) }
-  }
-
+  var dates =
+    Term.all.flat_map(term => @lost_dates(term)).filter(date => horizon.first <= date <= last)
   dates.sort()
   dates.dedup()
   dates
 }
 
-// Whether the term that's in effect on a date comes from an amendment with an earlier one.
-fn Order.is_from_before(self, term: Term, date: Date) -> Bool {
-  latest = @amendments.last_where(each => each.effective <= date and each.gives(term))
-  latest is some(amendment) and amendment.effective < date
+// The dates on which an amendment gives the term, and it comes from one with an earlier date.
+fn Order.lost_dates(self, term: Term) -> List<Date> {
+  var lost = List<Date>(), held = Set<Date>(), earliest: Date? = none
+  for amendment in reverse @amendments {
+    date = amendment.effective
+    if not amendment.gives(term) or held.has(date) { continue }
+    if earliest is some(rival) and rival < date {
+      lost.push(date)
+    } else {
+      held.add(date)
+      earliest = date
+    }
+  }
+
+  lost
 }
 
 // Asking about each date once is what keeps an old and a new schedule from both claiming it.

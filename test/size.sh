@@ -18,3 +18,25 @@ start=$(date +%s)
 [ "$(grep -c '^From ' out)" = 120000 ]
 [ "$(grep -c '^o' table)" = 120000 ]
 echo "120,000 reminders took $(( $(date +%s) - start )) s"
+
+# Each change now moves the day, replaces the one before it and quotes the order's first email.
+awk 'function email(minute, body) {
+  printf "From a@b.example Mon Jan  4 09:00:00 2027\nFrom: a@b.example\n"
+  printf "Date: 4 Jan 2027 09:%02d +0000\n\n%s\n\n", minute, body
+}
+BEGIN {
+  for (n = 0; n < 1000; n++) {
+    opening = "New order: o" n "\nPayee: p\nAmount: 1\nSchedule: monthly on the 31st"
+    email(0, opening)
+    gsub(/\n/, "\n> ", opening)
+    for (k = 1; k <= 20; k++) {
+      email(k, "Change order: o" n "\nSchedule: monthly on day " k "\nEffective: 2028-01-" (30 - k) "\n> " opening)
+    }
+  }
+}' > in
+
+start=$(date +%s)
+"$PROGRAM" in --out out --from 2027-01-01 --until 2036-12-31 > table
+[ "$(grep -c '^From ' out)" = 120000 ]
+[ "$(grep -c '^Note: ' table)" = 19000 ]
+echo "20,000 quoted orders and moves took $(( $(date +%s) - start )) s"
