@@ -172,7 +172,6 @@ fn apply_all(entries: [Entry], edit complaints: List<Complaint>) -> Book {
         every each in entry.email.instructions[..at] { book.honors(each, entry.email.source.sent) }
       }
 
-      proof finds_instruction(entries, done, at)
       book.apply(instruction, entry.email.source) catch conflict {
         complaints.push(Complaint { label: entry.label, reason: "{conflict}" })
       }
@@ -192,16 +191,4 @@ spec fn honors_all(book: Book, entries: [Entry]) -> Bool {
 
 spec fn instructions_of(entries: [Entry]) -> [(Instruction, Source)] {
   entries.flat_map(entry => entry.email.instructions.map(each => (each, entry.email.source)))
-}
-
-proof fn finds_instruction(entries: [Entry], done: Int, at: Int) {
-  require 0 <= done < entries.size, 0 <= at < entries[done].email.instructions.size
-
-  claim instructions_of(entries).get(instructions_of(entries[..done]).size + at)
-    == (entries[done].email.instructions[at], entries[done].email.source)
-
-  if done + 1 < entries.size {
-    shorter = entries[..entries.size - 1]
-    finds_instruction(shorter, done, at)
-  }
 }
