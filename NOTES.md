@@ -4,18 +4,22 @@
 None.
 
 ## Rules that must always hold
-1. If a month lacks the day that I asked for, I'm reminded on its last day, and the next month goes
-   back to my day.
+1. If a month lacks the day that I asked for, the payment is due on its last day, and the next month
+   goes back to my day.
 2. An order never reminds me twice on one date, and its reminders come in date order.
-3. I'm never reminded of an order after the effective date of its cancellation.
-4. An amendment changes nothing before its effective date.
+3. I'm never reminded of an order after the effective date of its cancellation, or of a payment that
+   would be due after it.
+4. An amendment changes nothing about a payment that's due before its effective date.
 5. No payment that's due within the horizon goes without a reminder.
 6. An email that can't be understood is never passed over in silence.
 7. Writing the reminders never destroys other mail, or leaves half a file.
 8. A quoted or forwarded instruction is never acted on, and is never the only copy without my being
    told.
 9. Moving a monthly or quarterly order's day never adds a payment to a month or takes one away, and
-   changes nothing before its effective date.
+   changes nothing that's due before its effective date.
+10. Every listed payment is in exactly one reminder. With notice, that's dated on a working day, with
+    all the notice that I asked for, and never after the payment is due.
+11. Notice and closed days never change what is due, when, or to whom.
 
 ## Other rules
 - Emails apply in the order that they were sent, by their Date headers. Those sent at the same instant
@@ -71,8 +75,18 @@ None.
 - A name or a payee has to be visible, and can't hold control characters. Byte-order marks,
   zero-width spaces and soft hyphens are dropped. A heading or a field's label with any other invisible
   character in it is refused.
-- Payments aren't moved for weekends or holidays.
-- A reminder is dated noon, local time, on the day that the payment is due. The mbox is in date
-  order, and then in the order that the orders were set up, which is also the table's order.
-- A reminder keeps its Message-ID from run to run, unless its text changes. One whose text no longer
-  matches its Message-ID counts as other mail, so `--out` isn't replaced.
+- A Notice is read in any case, with its number in digits. In a new order, `Notice: default` is the same
+  as no Notice line, so a copy with one matches an original with the other.
+- Outside an instruction, `Notice:` is refused only if a digit or the word `default` comes next on its
+  line, after any sign or marks of emphasis. That holds in the middle of a line, in a name or a payee,
+  and in a part that's only HTML. Other labels, such as `Notice period:`, aren't taken for it.
+- The weekends in and beside a run of closed days count towards its 60 days. A longer run is refused
+  even if it's outside the horizon.
+- A run exits with 2 if a reminder would be dated before the year 0.
+- A reminder is dated noon, local time. The mbox is in order of reminder date, and then in the order
+  that the orders were set up, which is also the table's order.
+- A payment with no notice shares a message with any others of its order that are reminded on its due
+  date. It has no pay-by day.
+- A reminder keeps its Message-ID from run to run, unless its text changes. With notice, the text gives
+  the reminder's own date. One whose text no longer matches its Message-ID counts as other mail, so
+  `--out` isn't replaced.
