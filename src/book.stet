@@ -4,7 +4,7 @@ import time { Date }
 import unicode
 import ./cadence { Cadence }
 import ./instructions { Changes, Instruction }
-import ./orders { Amendment, Order, Reminder, Source, Terms }
+import ./orders { Amendment, Order, Payment, Source, Terms }
 import ./schedule { Schedule, is_same_month }
 
 // The keys are references, with differences of case taken out.
@@ -126,9 +126,9 @@ pub spec fn takes_effect(instruction: Instruction, sent: Date) -> Date {
 
 spec fn is_opened(order: Order, effective: Date, terms: Terms) -> Bool {
   order.start == effective and order.cancellations.is_empty() and every date: Date {
-    order.reminder_on(date)
+    order.payment_on(date)
       == if date >= effective and terms.schedule.falls_on(date) {
-        Reminder { date, terms }
+        Payment { date, terms }
       } else {
         none
       }
@@ -141,7 +141,7 @@ spec fn is_cancelled(was: Order, now: Order, effective: Date) -> Bool {
     and now.cancellations == was.cancellations + [effective]
     and every date: Date {
       now.terms_on(date) == was.terms_on(date)
-        and now.reminder_on(date) == if date > effective { none } else { was.reminder_on(date) }
+        and now.payment_on(date) == if date > effective { none } else { was.payment_on(date) }
     }
 }
 
@@ -157,7 +157,7 @@ spec fn is_changed(
     and now.cancellations == was.cancellations
     and every date: Date {
       if date < effective {
-        now.terms_on(date) == was.terms_on(date) and now.reminder_on(date) == was.reminder_on(date)
+        now.terms_on(date) == was.terms_on(date) and now.payment_on(date) == was.payment_on(date)
       } else {
         now.terms_on(date) == Terms {
           payee: changes.payee else was.terms_on(date).payee,
@@ -188,7 +188,7 @@ spec fn schedule_after(was: Order, cadence: Cadence, effective: Date) -> Schedul
   cadence.schedule(first_day)
 }
 
-// Moving the day neither takes away a month's reminder nor gives it one. That leaves out a month
+// Moving the day neither takes away a month's payment nor gives it one. That leaves out a month
 // that a cancellation cuts short, and an order whose planned schedule the move replaces.
 pub proof fn moving_the_day_keeps_each_month(
   was: Order,
@@ -210,27 +210,27 @@ pub proof fn moving_the_day_keeps_each_month(
 
   require every last in was.cancellations { date.with_day(31) <= last }
 
-  claim if date < first_day { now.reminder_on(date) == was.reminder_on(date) }
+  claim if date < first_day { now.payment_on(date) == was.payment_on(date) }
   claim is_due_in_month(now, date, first_day) == is_due_in_month(was, date, first_day)
 
   // What's left of the month has just the one.
   claim every other: Date {
     if first_day <= date < other and is_same_month(date, other) {
-      now.reminder_on(date) is none or now.reminder_on(other) is none
+      now.payment_on(date) is none or now.payment_on(other) is none
     }
   }
 
   moved = in_effect.moved_to(new_day, first_day)
   prove every due: Date {
     if due >= first_day and is_same_month(due, date) {
-      (was.reminder_on(due) is not none) == in_effect.falls_on(due)
-        and (now.reminder_on(due) is not none) == moved.falls_on(due)
+      (was.payment_on(due) is not none) == in_effect.falls_on(due)
+        and (now.payment_on(due) is not none) == moved.falls_on(due)
     }
   }
 }
 
 spec fn is_due_in_month(order: Order, month: Date, first_day: Date) -> Bool {
   any date: Date {
-    date >= first_day and is_same_month(date, month) and order.reminder_on(date) is not none
+    date >= first_day and is_same_month(date, month) and order.payment_on(date) is not none
   }
 }

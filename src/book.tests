@@ -4,7 +4,7 @@ import ./helpers { day }
 const insurance =
   "New order: Insurance\nPayee: Safe Co\nAmount: 300\nSchedule: quarterly\nEffective: 2027-01-31\n"
 
-// Applies an email that was sent on 2027-01-04, and lists the reminders up to August.
+// Applies an email that was sent on 2027-01-04, and lists the payments up to August.
 fn due(body: Str) -> Text {
   var book = Book()
   for instruction in instructions.parse(body) {
@@ -12,8 +12,8 @@ fn due(body: Str) -> Text {
   }
 
   horizon = orders.Horizon { first: day("2026-01-01"), last: day("2027-08-31") }
-  reminders = book.orders().flat_map(order => order.reminders(horizon))
-  reminders.map(reminder => "{reminder.date} {reminder.terms.amount}").join(", ")
+  payments = book.orders().flat_map(order => order.payments(horizon))
+  payments.map(payment => "{payment.date} {payment.terms.amount}").join(", ")
 }
 
 expect due(insurance) == "2027-01-31 300.00, 2027-04-30 300.00, 2027-07-31 300.00"
@@ -60,7 +60,7 @@ fn Book.dates_after(edit self, body: Str) -> List<Date> {
   source = Source { sender: "ann@example.com", sent: day("2027-11-01") }
   @apply(instructions.parse(body)[0], source)
   horizon = orders.Horizon { first: day("2027-10-01"), last: day("2028-12-31") }
-  @orders()[0].reminders(horizon).map(reminder => reminder.date)
+  @orders()[0].payments(horizon).map(payment => payment.date)
 }
 
 test "no moves of the day alter the months that are paid, or anything before they take effect" (

@@ -96,14 +96,14 @@ pub fn Inbox.book(self) -> Book {
 
   claim if succeeds { last apply_all returned book and identical(result, book) }
 
-  // Whatever else was sent, and in whatever order, a cancelled order has no later reminder.
+  // Whatever else was sent, and in whatever order, a cancelled order has no later payment.
   claim if succeeds {
     every entry in @entries {
       every instruction in entry.email.instructions {
         result.order_called(instruction.reference) is some(order) and every date: Date {
           if instruction.action is :cancel
               and date > (instruction.effective else entry.email.source.sent) {
-            order.reminder_on(date) is none
+            order.payment_on(date) is none
           }
         }
       }

@@ -8,7 +8,7 @@ import zone { Zone }
 import extra/mbox
 import extra/mime
 import ./cadence
-import ./orders { Horizon, Order, Reminder }
+import ./orders { Horizon, Order, Payment }
 
 // The domain .invalid is reserved, so a reply can't reach a stranger.
 const own_domain = "standing-orders.invalid"
@@ -17,15 +17,15 @@ const order_header = "X-Standing-Order"
 
 // Passes `add` the mbox a message at a time, with all the orders' reminders in date order.
 pub fn write_mbox<E>(all_orders: [Order], horizon: Horizon, office: Zone, add: fn([u8]) fails E) {
-  for (reference, reminder) in merged(all_orders, horizon) {
+  for (reference, payment) in merged(all_orders, horizon) {
     var bytes = List<u8>()
-    mbox.write(compose(reference, reminder, office), edit bytes)
+    mbox.write(compose(reference, payment, office), edit bytes)
     add(bytes)
   }
 }
 
-// All the orders' reminders, each beside its order's reference.
-fn merged(all_orders: [Order], horizon: Horizon) -> List<(Str, Reminder)> {
+// All the orders' payments, each beside its order's reference.
+fn merged(all_orders: [Order], horizon: Horizon) -> List<(Str, Payment)> {
   claim every i in 0..result.size {
     every j in 0..i { result[j].1.date <= result[i].1.date }
   }
@@ -33,27 +33,27 @@ fn merged(all_orders: [Order], horizon: Horizon) -> List<(Str, Reminder)> {
   // Every payment that's due within the horizon is there, and nothing else is.
   claim every order in all_orders {
     every date: Date {
-      if horizon.first <= date <= horizon.last and order.reminder_on(date) is some(reminder) {
-        result.has((order.reference, reminder))
+      if horizon.first <= date <= horizon.last and order.payment_on(date) is some(payment) {
+        result.has((order.reference, payment))
       }
     }
   }
 
-  claim every (reference, reminder) in result {
-    horizon.first <= reminder.date <= horizon.last and any order in all_orders {
-      order.reference == reference and order.reminder_on(reminder.date) == reminder
+  claim every (reference, payment) in result {
+    horizon.first <= payment.date <= horizon.last and any order in all_orders {
+      order.reference == reference and order.payment_on(payment.date) == payment
     }
   }
 
   // None is there twice.
-  claim result.size == all_orders.flat_map(order => order.reminders(horizon)).size
+  claim result.size == all_orders.flat_map(order => order.payments(horizon)).size
 
-  var due = List<(Str, Reminder)>()
+  var due = List<(Str, Payment)>()
   for order in all_orders {
-    for reminder in order.reminders(horizon) { due.push((order.reference, reminder)) }
+    for payment in order.payments(horizon) { due.push((order.reference, payment)) }
   }
 
-  due.sort_by(((_, reminder)) => reminder.date)
+  due.sort_by(((_, payment)) => payment.date)
   due
 }
 
@@ -69,17 +69,17 @@ pub fn is_reminder(message: mbox.Message) -> Bool {
 // Mail programs spot duplicates by the Message-ID, so it changes just when the text does.
 fn id_for(text: Str) -> Text { codec.hex(sha256.sha256(text)[..16]) }
 
-fn compose(reference: Str, reminder: Reminder, office: Zone) -> mbox.Message {
-  terms = reminder.terms
+fn compose(reference: Str, payment: Payment, office: Zone) -> mbox.Message {
+  terms = payment.terms
   address = smtp.Address.parse(own_address) else panic("our own address is valid")
   mail = smtp.Mail {
     sender: smtp.Mailbox { name: "Standing orders", address },
-    subject: "Due {reminder.date}: {terms.amount} to {terms.payee} ({reference})",
-    text: body(reference, reminder),
+    subject: "Due {payment.date}: {terms.amount} to {terms.payee} ({reference})",
+    text: body(reference, payment),
     headers: [smtp.Header { name: order_header, value: reference }],
   }
 
-  dated = local_noon(reminder.date, office)
+  dated = local_noon(payment.date, office)
   var text = ""
   mail.write(dated, id_for(mail.text), edit text) catch e {
     panic("names with control characters are refused as they're read, but: {e}")
@@ -92,11 +92,11 @@ fn compose(reference: Str, reminder: Reminder, office: Zone) -> mbox.Message {
   }
 }
 
-fn body(reference: Str, reminder: Reminder) -> Text {
-  terms = reminder.terms
+fn body(reference: Str, payment: Payment) -> Text {
+  terms = payment.terms
   """
-    A standing order is due on {zone.format("%A %-d %B %Y", reminder.date.start_of_day())}.
-    {other_day_note(reminder)}
+    A standing order is due on {zone.format("%A %-d %B %Y", payment.date.start_of_day())}.
+    {other_day_note(payment)}
     Order:    {reference}
     Payee:    {terms.payee}
     Amount:   {terms.amount}
@@ -107,11 +107,11 @@ fn body(reference: Str, reminder: Reminder) -> Text {
     """
 }
 
-fn other_day_note(reminder: Reminder) -> Text {
-  :months(_, day) = reminder.terms.schedule.rhythm else return ""
-  if reminder.date != reminder.date.with_day(day) {
+fn other_day_note(payment: Payment) -> Text {
+  :months(_, day) = payment.terms.schedule.rhythm else return ""
+  if payment.date != payment.date.with_day(day) {
     "The move to day {day} came too late for this month, so it keeps its old date.\n"
-  } else if day != reminder.date.day {
+  } else if day != payment.date.day {
     "This month has no day {day}, so it falls on the last day.\n"
   } else {
     ""

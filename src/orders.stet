@@ -1,4 +1,4 @@
-// A standing order, and the reminders that it yields.
+// A standing order, and the payments that it yields.
 
 import time { Date }
 import ./amount { Amount }
@@ -8,7 +8,7 @@ import ./schedule { Schedule }
 pub data Source { sender: Text, sent: Date }
 
 pub data Terms { payee: Text, amount: Amount, schedule: Schedule, source: Source }
-pub data Reminder { date: Date, terms: Terms }
+pub data Payment { date: Date, terms: Terms }
 
 // A term that is none stays as it was.
 pub data Amendment {
@@ -29,7 +29,7 @@ fn Amendment.gives(self, term: Term) -> Bool {
   }
 }
 
-// The days to write reminders for, including both ends.
+// The days to list payments for, including both ends.
 pub data Horizon { first: Date, last: Date }
 
 pub type Order {
@@ -48,9 +48,9 @@ pub fn Order.new(reference: Str, start: Date, take terms: Terms) -> Order {
 }
 
 pub fn Order.amend(edit self, take amendment: Amendment) {
-  // Before its effective date, no reminder is added, removed or altered.
+  // Before its effective date, no payment is added, removed or altered.
   claim every date: Date {
-    if date < amendment.effective { @reminder_on(date) == (old self).reminder_on(date) }
+    if date < amendment.effective { @payment_on(date) == (old self).payment_on(date) }
   }
 
   // From then on, the terms that it gives apply, and the others are as they would have been.
@@ -72,9 +72,9 @@ pub fn Order.amend(edit self, take amendment: Amendment) {
 pub fn Order.cancel(edit self, effective: Date) {
   claim @cancellations == old @cancellations + [effective]
 
-  // It stops every later reminder, and touches no other.
+  // It stops every later payment, and touches no other.
   claim every date: Date {
-    @reminder_on(date) == if date > effective { none } else { (old self).reminder_on(date) }
+    @payment_on(date) == if date > effective { none } else { (old self).payment_on(date) }
   }
 
   @cancellations.push(effective)
@@ -137,40 +137,40 @@ fn Order.lost_dates(self, term: Term) -> List<Date> {
 }
 
 // Asking about each date once is what keeps an old and a new schedule from both claiming it.
-pub fn Order.reminder_on(self, date: Date) -> Reminder? {
+pub fn Order.payment_on(self, date: Date) -> Payment? {
   // A live order is due just when the schedule in effect says so, and on the terms in effect.
   claim (result is not none)
     == (@start <= date
       and (every effective in @cancellations { date <= effective })
       and @terms_on(date).schedule.falls_on(date))
-  claim if result is some(reminder) { reminder.date == date and reminder.terms == @terms_on(date) }
+  claim if result is some(payment) { payment.date == date and payment.terms == @terms_on(date) }
 
   if date < @start or @cancellations.any(effective => effective < date) { return none }
   if not @schedule_on(date).falls_on(date) { return none }
-  Reminder { date, terms: @terms_on(date) }
+  Payment { date, terms: @terms_on(date) }
 }
 
-pub fn Order.reminders(self, horizon: Horizon) -> List<Reminder> {
+pub fn Order.payments(self, horizon: Horizon) -> List<Payment> {
   // They're in date order, and no two share a date.
   claim every i in 0..result.size {
     every j in 0..i { result[j].date < result[i].date }
   }
 
   // None comes after any cancellation.
-  claim every reminder in result {
-    every effective in @cancellations { reminder.date <= effective }
+  claim every payment in result {
+    every effective in @cancellations { payment.date <= effective }
   }
 
   // They're just the ones that are due within the horizon.
-  claim every reminder in result {
-    horizon.first <= reminder.date <= horizon.last and @reminder_on(reminder.date) == reminder
+  claim every payment in result {
+    horizon.first <= payment.date <= horizon.last and @payment_on(payment.date) == payment
   }
 
   claim every date: Date {
-    if horizon.first <= date <= horizon.last and @reminder_on(date) is some(due) { result.has(due) }
+    if horizon.first <= date <= horizon.last and @payment_on(date) is some(due) { result.has(due) }
   }
 
-  var due = List<Reminder>()
+  var due = List<Payment>()
   for number in horizon.first.day_number()..horizon.last.day_number() + 1 {
     // All that's found so far is earlier than today, and nothing earlier has been missed.
     invariant every i in 0..due.size { time.epoch_day(due[i].date) < number }
@@ -178,15 +178,15 @@ pub fn Order.reminders(self, horizon: Horizon) -> List<Reminder> {
     invariant every date: Date {
       if horizon.first <= date
           and time.epoch_day(date) < number
-          and @reminder_on(date) is some(reminder) {
-        due.has(reminder)
+          and @payment_on(date) is some(payment) {
+        due.has(payment)
       }
     }
 
     today = Date.from_day_number(number)
     proof time.date_round_trip_from_day(number)
 
-    if @reminder_on(today) is some(reminder) { due.push(reminder) }
+    if @payment_on(today) is some(payment) { due.push(payment) }
   }
 
   due

@@ -11,8 +11,8 @@ fn rent() -> Order {
 }
 
 fn due(order: Order, first: Str = "2026-01-01", last: Str = "2027-04-30") -> Text {
-  reminders = order.reminders(Horizon { first: day(first), last: day(last) })
-  reminders.map(reminder => "{reminder.date} {reminder.terms.amount}").join(", ")
+  payments = order.payments(Horizon { first: day(first), last: day(last) })
+  payments.map(payment => "{payment.date} {payment.terms.amount}").join(", ")
 }
 
 test "the horizon includes both of its ends" {
@@ -21,7 +21,7 @@ test "the horizon includes both of its ends" {
   expect due(rent(), "9999-12-01", "9999-12-31") == "9999-12-31 900.00"
 }
 
-test "a cancellation keeps the reminder on its own date" {
+test "a cancellation keeps the payment on its own date" {
   var order = rent()
   order.cancel(day("2027-02-28"))
   expect due(order) == "2027-01-31 900.00, 2027-02-28 900.00"
@@ -55,7 +55,7 @@ test "a new amount applies from its effective date, and day 31 survives it" {
   expect due(order, last: "2027-03-31") == "2027-01-31 900.00, 2027-02-28 950.00, 2027-03-31 950.00"
 }
 
-test "a date on both the old schedule and the new has one reminder" {
+test "a date on both the old schedule and the new has one payment" {
   var order = rent()
   order.amend(new_rhythm("2027-02-28", :months(1, 28)))
   expect due(order, last: "2027-03-31") == "2027-01-31 900.00, 2027-02-28 900.00, 2027-03-28 900.00"

@@ -32,9 +32,9 @@ fn notes_on(all_orders: [Order], horizon: Horizon) -> Text {
 // Every order has at least one row, so that staff can see that its emails were read.
 fn rows_of(order: Order, horizon: Horizon) -> List<List<Text>> {
   var rows = List<List<Text>>()
-  for reminder in order.reminders(horizon) {
-    date = zone.format("%F %a", reminder.date.start_of_day())
-    rows.push([order.reference, date, "{reminder.terms.amount}", reminder.terms.payee])
+  for payment in order.payments(horizon) {
+    date = zone.format("%F %a", payment.date.start_of_day())
+    rows.push([order.reference, date, "{payment.terms.amount}", payment.terms.payee])
   }
 
   if order.last_day() is some(last_day) and last_day <= horizon.last {
