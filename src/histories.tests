@@ -9,6 +9,7 @@ import extra/mime
 import ./helpers { day, saved_email }
 import ./inbox { Inbox }
 import ./letters
+import ./listings { Listing, Policy }
 import ./orders { Horizon }
 import ./report
 
@@ -296,11 +297,11 @@ test "any history agrees with the calendar, however its emails were saved" (
     saved.add(message)
   }
 
-  all_orders = saved.book().orders()
   horizon = Horizon { first: date_of(0), last: date_of(calendar_size - 1) }
-  expect printed_rows(report.table_of(all_orders, horizon)) == expected_rows(calendars)
+  listings = saved.book().orders().map(order => Listing(order, horizon, Policy {}))
+  expect printed_rows(report.table_of(listings, horizon)) == expected_rows(calendars)
 
   var file = List<u8>()
-  letters.write_mbox(all_orders, horizon, zone.Zone.new_utc(), bytes => file.extend(bytes))
+  letters.write_mbox(listings, zone.Zone.new_utc(), bytes => file.extend(bytes))
   expect written_letters(file) == expected_letters(calendars)
 }

@@ -8,53 +8,59 @@ import zone { Zone }
 import extra/mbox
 import extra/mime
 import ./cadence
-import ./orders { Horizon, Order, Payment }
+import ./listings { Listed, Listing }
+import ./orders { Payment }
 
 // The domain .invalid is reserved, so a reply can't reach a stranger.
 const own_domain = "standing-orders.invalid"
 const own_address = "reminders@{own_domain}"
 const order_header = "X-Standing-Order"
 
+// The listed payments of one order that are reminded on one date, by due date.
+data Reminder { reference: Str, date: Date, payments: List<Listed> }
+
 // Passes `add` the mbox a message at a time, with all the orders' reminders in date order.
-pub fn write_mbox<E>(all_orders: [Order], horizon: Horizon, office: Zone, add: fn([u8]) fails E) {
-  for (reference, payment) in merged(all_orders, horizon) {
+pub fn write_mbox<E>(listings: [Listing], office: Zone, add: fn([u8]) fails E) {
+  for reminder in merged(listings) {
     var bytes = List<u8>()
-    mbox.write(compose(reference, payment, office), edit bytes)
+    mbox.write(compose(reminder, office), edit bytes)
     add(bytes)
   }
 }
 
-// All the orders' payments, each beside its order's reference.
-fn merged(all_orders: [Order], horizon: Horizon) -> List<(Str, Payment)> {
+// All the orders' reminders.
+fn merged(listings: [Listing]) -> List<Reminder> {
   claim every i in 0..result.size {
-    every j in 0..i { result[j].1.date <= result[i].1.date }
+    every j in 0..i { result[j].date <= result[i].date }
   }
 
-  // Every payment that's due within the horizon is there, and nothing else is.
-  claim every order in all_orders {
-    every date: Date {
-      if horizon.first <= date <= horizon.last and order.payment_on(date) is some(payment) {
-        result.has((order.reference, payment))
-      }
-    }
+  // None is lost, none is added, and none is there twice.
+  claim is_permutation(result, listings.flat_map(listing => reminders_of(listing)))
+
+  var reminders = listings.flat_map(listing => reminders_of(listing))
+  reminders.sort_by(reminder => reminder.date)
+  reminders
+}
+
+fn reminders_of(listing: Listing) -> List<Reminder> {
+  // No two share a date.
+  claim every i in 0..result.size {
+    every j in 0..i { result[j].date != result[i].date }
   }
 
-  claim every (reference, payment) in result {
-    horizon.first <= payment.date <= horizon.last and any order in all_orders {
-      order.reference == reference and order.payment_on(payment.date) == payment
-    }
+  // Each listed payment is in the one for its reminder date, and nothing else is.
+  claim every listed in listing.payments {
+    any reminder in result { reminder.date == listed.remind_on }
   }
 
-  // None is there twice.
-  claim result.size == all_orders.flat_map(order => order.payments(horizon)).size
-
-  var due = List<(Str, Payment)>()
-  for order in all_orders {
-    for payment in order.payments(horizon) { due.push((order.reference, payment)) }
+  claim every reminder in result {
+    reminder.reference == listing.order.reference
+      and not reminder.payments.is_empty()
+      and reminder.payments == listing.payments.filter(listed => listed.remind_on == reminder.date)
   }
 
-  due.sort_by(((_, payment)) => payment.date)
-  due
+  by_date = listing.payments.group_by(listed => listed.remind_on)
+  by_date.map((date, payments) => Reminder { reference: listing.order.reference, date, payments })
 }
 
 // Whether this program wrote the message, and nothing has been added to its text. A mail program
@@ -69,17 +75,16 @@ pub fn is_reminder(message: mbox.Message) -> Bool {
 // Mail programs spot duplicates by the Message-ID, so it changes just when the text does.
 fn id_for(text: Str) -> Text { codec.hex(sha256.sha256(text)[..16]) }
 
-fn compose(reference: Str, payment: Payment, office: Zone) -> mbox.Message {
-  terms = payment.terms
+fn compose(reminder: Reminder, office: Zone) -> mbox.Message {
   address = smtp.Address.parse(own_address) else panic("our own address is valid")
   mail = smtp.Mail {
     sender: smtp.Mailbox { name: "Standing orders", address },
-    subject: "Due {payment.date}: {terms.amount} to {terms.payee} ({reference})",
-    text: body(reference, payment),
-    headers: [smtp.Header { name: order_header, value: reference }],
+    subject: subject(reminder),
+    text: body(reminder),
+    headers: [smtp.Header { name: order_header, value: reminder.reference }],
   }
 
-  dated = local_noon(payment.date, office)
+  dated = local_noon(reminder.date, office)
   var text = ""
   mail.write(dated, id_for(mail.text), edit text) catch e {
     panic("names with control characters are refused as they're read, but: {e}")
@@ -92,11 +97,30 @@ fn compose(reference: Str, payment: Payment, office: Zone) -> mbox.Message {
   }
 }
 
-fn body(reference: Str, payment: Payment) -> Text {
+fn subject(reminder: Reminder) -> Text {
+  first = reminder.payments[0].payment
+  more = if reminder.payments.size > 1 { " and {reminder.payments.size - 1} more" } else { "" }
+  "Due {first.date}: {first.terms.amount} to {first.terms.payee} ({reminder.reference}){more}"
+}
+
+// The text always gives the reminder's date, so that a new date gets a new Message-ID. With no
+// notice, that's the due date.
+fn body(reminder: Reminder) -> Text {
+  var text = reminder.payments.map(listed => describe(reminder.reference, listed)).join("\n")
+  if reminder.payments.any(listed => listed.has_notice()) {
+    text.add("\nThis reminder is dated {in_words(reminder.date)}.\n")
+  }
+
+  text
+}
+
+fn describe(reference: Str, listed: Listed) -> Text {
+  payment = listed.payment
   terms = payment.terms
+  pay_by_line = if listed.pay_by is some(date) { "Pay it by {in_words(date)}.\n" } else { "" }
   """
-    A standing order is due on {zone.format("%A %-d %B %Y", payment.date.start_of_day())}.
-    {other_day_note(payment)}
+    A standing order is due on {in_words(payment.date)}.
+    {other_day_note(payment)}{pay_by_line}
     Order:    {reference}
     Payee:    {terms.payee}
     Amount:   {terms.amount}
@@ -106,6 +130,8 @@ fn body(reference: Str, payment: Payment) -> Text {
 
     """
 }
+
+fn in_words(date: Date) -> Text { zone.format("%A %-d %B %Y", date.start_of_day()) }
 
 fn other_day_note(payment: Payment) -> Text {
   :months(_, day) = payment.terms.schedule.rhythm else return ""

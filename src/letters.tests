@@ -1,7 +1,10 @@
 import ./emails
 import ./helpers { day, money, saved_email }
 import ./instructions
+import ./listings { Policy }
+import ./orders { Horizon, Order }
 import ./schedule { Schedule }
+import ./workdays { Workdays }
 
 fn monthly(
   reference: Str,
@@ -19,10 +22,18 @@ fn monthly(
 }
 
 // The mbox for February and March 2027.
-fn written(all_orders: [Order], office: Zone = Zone.new_utc()) -> List<u8> {
+fn written(
+  all_orders: [Order],
+  office: Zone = Zone.new_utc(),
+  policy: Policy = Policy {},
+) -> List<u8> {
   var file = List<u8>()
   horizon = Horizon { first: day("2027-02-01"), last: day("2027-03-31") }
-  write_mbox(all_orders, horizon, office, bytes => file.extend(bytes))
+  write_mbox(
+    all_orders.map(order => Listing(order, horizon, policy)),
+    office,
+    bytes => file.extend(bytes),
+  )
   file
 }
 
@@ -137,4 +148,93 @@ test "a month that kept its old date says so" {
   })
 
   expect notes == ["The move to day 5 came too late for this month, so it keeps its old date.", ""]
+}
+
+fn first_text(file: [u8]) -> Text {
+  mime.parse(mbox.parse(file)[0].bytes, mime.Limits {}).0.text_strict()
+}
+
+test "with notice, a reminder comes early and gives the pay-by day" {
+  file = written([monthly("rent", 31)], policy: Policy { notice: 2 })
+  expect holds_only_reminders(file)
+  expect headers(file, "subject")[0] == "Due 2027-02-28: GBP 900.00 to Acme (rent)"
+  expect zone.parse_email_date(headers(file, "date")[0])?.moment()
+    == time.parse("2027-02-24T12:00:00Z")
+  expect first_text(file) == """
+    A standing order is due on Sunday 28 February 2027.
+    This month has no day 31, so it falls on the last day.
+    Pay it by Friday 26 February 2027.
+
+    Order:    rent
+    Payee:    Acme
+    Amount:   GBP 900.00
+    Schedule: monthly on day 31
+
+    The latest instruction in effect was sent by ann@example.com on 2027-01-01.
+
+    This reminder is dated Wednesday 24 February 2027.
+
+    """
+}
+
+test "payments of one order that share a reminder date go in one message" {
+  var order = monthly("rent", 1)
+  source = orders.Source { sender: "bob@example.com", sent: day("2027-01-05") }
+  order.amend(orders.Amendment {
+    effective: day("2027-03-01"),
+    payee: "Newco",
+    amount: money("5"),
+    source,
+  })
+
+  policy = Policy { workdays: Workdays.parse("2027-02-02 to 2027-03-01"), notice: 1 }
+  file = written([order, monthly("gas", 2)], policy: policy)
+  expect holds_only_reminders(file)
+  expect headers(file, "subject") == [
+    "Due 2027-02-01: GBP 900.00 to Acme (rent) and 1 more",
+    "Due 2027-02-02: GBP 900.00 to Acme (gas)",
+    "Due 2027-03-02: GBP 900.00 to Acme (gas)",
+    "Due 2027-04-01: 5.00 to Newco (rent)",
+  ]
+
+  expect first_text(file) == """
+    A standing order is due on Monday 1 February 2027.
+    Pay it by Monday 1 February 2027.
+
+    Order:    rent
+    Payee:    Acme
+    Amount:   GBP 900.00
+    Schedule: monthly on day 1
+
+    The latest instruction in effect was sent by ann@example.com on 2027-01-01.
+
+    A standing order is due on Monday 1 March 2027.
+    Pay it by Monday 1 February 2027.
+
+    Order:    rent
+    Payee:    Newco
+    Amount:   5.00
+    Schedule: monthly on day 1
+
+    The latest instruction in effect was sent by bob@example.com on 2027-01-05.
+
+    This reminder is dated Friday 29 January 2027.
+
+    """
+}
+
+test "a reminder whose date changes gets a new Message-ID, even if its pay-by day doesn't" {
+  closed = Workdays.parse("2027-02-24")
+  policies = [
+    Policy {},
+    Policy { notice: 0 },
+    Policy { notice: 1 },
+    Policy { notice: 2 },
+    Policy { notice: 2, workdays: closed },
+  ]
+
+  ids = policies.map(
+    policy => headers(written([monthly("rent", 28)], policy: policy), "message-id")[0]
+  )
+  expect Set.of(ids).size == policies.size
 }

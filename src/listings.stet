@@ -11,6 +11,8 @@ pub data Policy { workdays: Workdays = Workdays(), notice: NoticeDays? = none }
 // `pay_by` is none for a payment with no notice.
 pub data Listed { payment: Payment, pay_by: Date?, remind_on: Date }
 
+pub fn Listed.has_notice(self) -> Bool { @pay_by is not none }
+
 // `payments` is by due date. Their reminder dates may be in another order, if the notice changes.
 pub data Listing { order: Order, payments: List<Listed> }
 

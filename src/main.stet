@@ -9,6 +9,7 @@ import extra/mbox
 import ./book { Book }
 import ./inbox { Inbox }
 import ./letters
+import ./listings { Listing, Policy }
 import ./marks
 import ./orders { Horizon }
 import ./report
@@ -54,12 +55,15 @@ fn run(options: Options) {
   local_zone = zone.local(system.time_zone()) catch e { fail Failure.cannot_start("{e}") }
   horizon = choose_horizon(options, local_zone.to_local(Clock.now()).date)
   all_orders = read_book(options.instructions).orders()
+  listings = all_orders.map(order => Listing(order, horizon, Policy {})) catch e {
+    fail Failure.cannot_start("the reminder for {e.due} would be dated before the year 0")
+  }
 
   out = options.out.path()
   {
     check_replaceable(out)
     io.save_with(out, add => {
-      letters.write_mbox(all_orders, horizon, local_zone, add)
+      letters.write_mbox(listings, local_zone, add)
       check_replaceable(out)  // Mail may have been delivered in the meantime.
     })
   } catch e {
@@ -69,7 +73,7 @@ fn run(options: Options) {
     })
   }
 
-  io.with_stdout(add => add(report.table_of(all_orders, horizon))) catch e {
+  io.with_stdout(add => add(report.table_of(listings, horizon))) catch e {
     fail Failure.cannot_write("the table is incomplete: {e.reason}")
   }
 }

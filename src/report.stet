@@ -2,25 +2,27 @@
 
 import unicode
 import zone
-import ./orders { Horizon, Order }
+import ./listings { Listing }
+import ./orders { Horizon }
 
-pub fn table_of(all_orders: [Order], horizon: Horizon) -> Text {
-  if all_orders.is_empty() { return "There are no standing orders.\n" }
+pub fn table_of(listings: [Listing], horizon: Horizon) -> Text {
+  if listings.is_empty() { return "There are no standing orders.\n" }
 
   var rows: List<List<Text>> = [["Order", "Date", "Amount", "Payee"]]
-  for order in all_orders {
+  for listing in listings {
     rows.push([])
-    rows.append(rows_of(order, horizon))
+    rows.append(rows_of(listing, horizon))
   }
 
   columns = unicode.format_table(rows, [:left, :left, :right, :left])
-  "Payments due from {horizon.first} to {horizon.last}\n\n{columns}{notes_on(all_orders, horizon)}"
+  "Payments due from {horizon.first} to {horizon.last}\n\n{columns}{notes_on(listings, horizon)}"
 }
 
 // These follow the table, after a blank line.
-fn notes_on(all_orders: [Order], horizon: Horizon) -> Text {
+fn notes_on(listings: [Listing], horizon: Horizon) -> Text {
   var notes = ""
-  for order in all_orders {
+  for listing in listings {
+    order = listing.order
     for date in order.replaced_changes(horizon) {
       notes.add("Note: a later email replaced the change to {order.reference} from {date}.\n")
     }
@@ -30,9 +32,11 @@ fn notes_on(all_orders: [Order], horizon: Horizon) -> Text {
 }
 
 // Every order has at least one row, so that staff can see that its emails were read.
-fn rows_of(order: Order, horizon: Horizon) -> List<List<Text>> {
+fn rows_of(listing: Listing, horizon: Horizon) -> List<List<Text>> {
+  order = listing.order
   var rows = List<List<Text>>()
-  for payment in order.payments(horizon) {
+  for listed in listing.payments {
+    payment = listed.payment
     date = zone.format("%F %a", payment.date.start_of_day())
     rows.push([order.reference, date, "{payment.terms.amount}", payment.terms.payee])
   }
