@@ -1,4 +1,5 @@
 // reminders INSTRUCTIONS --out FILE [--from DATE] [--until DATE | --days N]
+//           [--notice N] [--closed FILE]
 
 import cli
 import io
@@ -11,25 +12,30 @@ import ./inbox { Inbox }
 import ./letters
 import ./listings { Listing, Policy }
 import ./marks
+import ./notice { NoticeDays }
 import ./orders { Horizon }
 import ./report
+import ./workdays { Workdays }
 
 const default_days = 365
 
 // Expands the standing orders in an mbox of instruction emails into dated reminders.
 data Options {
   instructions: cli.File,
-  out: cli.File,  // the mbox of reminders to write, which replaces the last run's
-  first: Date?,   // the first day to cover (default: today)
-  last: Date?,    // the last day to cover
-  days: Days?,    // how many days to cover, in place of --until (default: 365)
+  out: cli.File,        // the mbox of reminders to write, which replaces the last run's
+  first: Date?,         // the first day to cover (default: today)
+  last: Date?,          // the last day to cover
+  days: Days?,          // how many days to cover, in place of --until (default: 365)
+  notice: NoticeDays?,  // how many working days ahead to remind, unless an order gives its own
+  closed: cli.File?,    // the days on which the office is closed, a date or a range on each line
 } where last is none or days is none, "give --until or --days, and not both"
 
 Options is cli.Cli {
   instructions as "INSTRUCTIONS",
   out as "-o --out FILE",
   first as "--from DATE",
-  last as "--until DATE"
+  last as "--until DATE",
+  closed as "--closed FILE"
 }
 
 type Days = Int where it >= 1, "must be at least 1"
@@ -54,8 +60,9 @@ fn run(options: Options) {
 
   local_zone = zone.local(system.time_zone()) catch e { fail Failure.cannot_start("{e}") }
   horizon = choose_horizon(options, local_zone.to_local(Clock.now()).date)
+  policy = choose_policy(options)
   all_orders = read_book(options.instructions).orders()
-  listings = all_orders.map(order => Listing(order, horizon, Policy {})) catch e {
+  listings = all_orders.map(order => Listing(order, horizon, policy)) catch e {
     fail Failure.cannot_start("the reminder for {e.due} would be dated before the year 0")
   }
 
@@ -88,6 +95,18 @@ fn choose_horizon(options: Options, today: Date) -> Horizon {
   }
 
   Horizon { first, last }
+}
+
+fn choose_policy(options: Options) -> Policy {
+  file = options.closed else return Policy { notice: options.notice }
+  workdays = Workdays.parse(io.reader(file.path()).read_all()) catch e {
+    fail Failure.cannot_start(match e {
+      io.Error(cause) => "{file.text()}: {cause.reason}"
+      else => "{file.text()}: {e}"
+    })
+  }
+
+  Policy { workdays, notice: options.notice else 0 }
 }
 
 fn read_book(file: cli.File) -> Book {

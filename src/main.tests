@@ -477,3 +477,117 @@ test "a cancellation with a mistyped year stops the run" with scenarios {
     expect is_refused_for(result, "2207-02-10")
   })
 }
+
+fn run_with(options: Str, saved: [Text]) -> CommandResult {
+  write_file("in", saved.join(""))
+  run_command("in -o out {options}")
+}
+
+fn rent() -> Text {
+  new_order("rent", "Acme Lettings", "1,250.00", "monthly on the 31st")
+}
+
+test "the office's notice adds a Remind column" with scenarios {
+  printed = """
+    Payments and reminders from 2027-01-07 to 2027-03-31
+
+    Order  Date            Remind                Amount  Payee
+
+    rent   2027-01-31 Sun  2027-01-27 Wed  GBP 1,250.00  Acme Lettings
+    rent   2027-02-28 Sun  2027-02-24 Wed  GBP 1,250.00  Acme Lettings
+    rent   2027-03-31 Wed  2027-03-29 Mon  GBP 1,250.00  Acme Lettings
+
+    """
+  with_tool(() => {
+    expect run_with("--from 2027-01-07 --until 2027-03-31 --notice 2", [sent_on(1, rent())])
+      == CommandResult { stdout: printed }
+
+    // There's no such column when nothing is listed.
+    expect run_command("in -o out --from 2027-01-07 --days 1 --notice 2").stdout
+      == run_command("in -o out --from 2027-01-07 --days 1").stdout
+  })
+}
+
+test "a payment is listed from its due date, and until its reminder's" with scenarios {
+  opened = new_order("rates", "Council", "200.00", "monthly on the 2nd")
+    + new_order("water", "Aqua", "30.00", "monthly on the 4th").replace("01-01", "03-01")
+    + rent()
+  printed = """
+    Payments and reminders from 2027-02-01 to 2027-02-26
+
+    Order  Date            Remind                Amount  Payee
+
+    rates  2027-02-02 Tue  2027-01-28 Thu    GBP 200.00  Council
+    rates  2027-03-02 Tue  2027-02-25 Thu    GBP 200.00  Council
+
+    water  nothing due
+
+    rent   2027-02-28 Sun  2027-02-23 Tue  GBP 1,250.00  Acme Lettings
+
+    """
+  with_tool(() => {
+    expect run_with("--from 2027-02-01 --until 2027-02-26 --notice 3", [sent_on(1, opened)])
+      == CommandResult { stdout: printed }
+  })
+}
+
+test "over Christmas, two payments share a reminder and keep their own rows" with scenarios {
+  cleaner = new_order("cleaner", "Spick & Span", "90.00", "every Friday")
+  printed = """
+    Payments and reminders from 2027-12-13 to 2027-12-31
+
+    Order    Date            Remind             Amount  Payee
+
+    cleaner  2027-12-17 Fri  2027-12-16 Thu  GBP 90.00  Spick & Span
+    cleaner  2027-12-24 Fri  2027-12-22 Wed  GBP 90.00  Spick & Span
+    cleaner  2027-12-31 Fri  2027-12-22 Wed  GBP 90.00  Spick & Span
+
+    """
+  with_tool(() => {
+    write_file("closed", "2027-12-24 to 2028-01-03\n2027-12-27\n")
+    options = "--from 2027-12-13 --until 2027-12-31 --notice 1 --closed closed"
+    expect run_with(options, [sent_on(1, cleaner)]) == CommandResult { stdout: printed }
+    expect saved_subjects() == [
+      "Due 2027-12-17: GBP 90.00 to Spick & Span (cleaner)",
+      "Due 2027-12-24: GBP 90.00 to Spick & Span (cleaner) and 1 more",
+    ]
+
+    // The next run may replace them.
+    expect run_command(january).exit_code == 0
+  })
+}
+
+test "--closed alone means --notice 0" with scenarios {
+  with_tool(() => {
+    write_file("closed", "")
+    result = run_command("{january} --closed closed")
+    expect result.stdout.contains("2027-01-31 Sun        2027-01-29 Fri")
+    expect result == run_command("{january} --notice 0")
+  })
+}
+
+test "a bad notice or file of closed days exits with 2, and writes nothing" with scenarios {
+  with_tool(() => {
+    for days in ["-1", "31", "2.5", "default", "99999999999999999999"] {
+      expect run_command("{january} --notice {days}").exit_code == 2
+    }
+
+    command = "{january} --closed closed"
+    expect run_command(command) == refusal(2, "closed: no such file or folder")
+    write_file("closed", "# Bank holidays\n2027-03-26\n29/03/2027\n")
+    expect run_command(command) == refusal(
+      2,
+      "closed: line 3: expected a date such as 2027-03-26, or a range such as 2027-12-24 to 2028-01-03",
+    )
+    write_file("closed", "2027-03-29 to 2027-03-26")
+    expect run_command(command) == refusal(2, "closed: line 1: the range ends before it starts")
+    write_file("closed", "2030-01-01 to 2030-01-31\n2030-02-01 to 2030-03-01")
+    expect run_command(command)
+      == refusal(2, "closed: line 2: this makes over 60 days in a row without a working day")
+
+    ancient = saved_email("1 Jan 0000 09:00 +0000", rent().replace("2027", "0000"))
+    expect run_with("--from 0000-01-01 --notice 30", [ancient])
+      == refusal(2, "the reminder for 0000-01-31 would be dated before the year 0")
+    expect read_file("out") is none
+  })
+}
