@@ -59,7 +59,7 @@ pub fn Book.apply(edit self, instruction: Instruction, source: Source) {
   spec day = takes_effect(instruction, source.sent)
 
   // A new order needs a free name, and anything else needs an order. Nothing else is refused.
-  claim fails == ((instruction.action is :open(_, _, _)) == (old @by_key).has(name))
+  claim fails == ((instruction.action is :open(_, _, _, _)) == (old @by_key).has(name))
   claim if fails { identical(self, old self) }
 
   // The other orders are left alone.
@@ -70,8 +70,14 @@ pub fn Book.apply(edit self, instruction: Instruction, source: Source) {
   // The order that it names gets what it asks for, from its own effective date.
   claim if succeeds {
     @by_key.get(name) is some(order) and match instruction.action {
-      :open(payee, amount, cadence) => order.reference == instruction.reference
-        and is_opened(order, day, Terms { payee, amount, schedule: cadence.schedule(day), source })
+      :open(payee, amount, cadence, notice) => order.reference == instruction.reference
+        and is_opened(order, day, Terms {
+          payee,
+          amount,
+          schedule: cadence.schedule(day),
+          notice,
+          source,
+        })
       :change(changes) =>
         (old @by_key).get(name) is some(was) and is_changed(was, order, day, changes, source)
       :cancel => (old @by_key).get(name) is some(was) and is_cancelled(was, order, day)
@@ -82,9 +88,9 @@ pub fn Book.apply(edit self, instruction: Instruction, source: Source) {
   key = unicode.name_key(reference)
   effective = instruction.effective_date(source.sent)
   match instruction.action {
-    :open(payee, amount, cadence) => {
+    :open(payee, amount, cadence, notice) => {
       if @by_key.has(key) { fail Conflict.reference_in_use(reference) }
-      terms = Terms { payee, amount, schedule: cadence.schedule(effective), source }
+      terms = Terms { payee, amount, schedule: cadence.schedule(effective), notice, source }
       @by_key[key] = Order(reference, effective, terms)
     }
     :change(changes) => {
@@ -95,6 +101,7 @@ pub fn Book.apply(edit self, instruction: Instruction, source: Source) {
         payee: changes.payee,
         amount: changes.amount,
         schedule,
+        notice: changes.notice,
         source,
       })
     }
@@ -118,7 +125,7 @@ fn changed_schedule(order: Order, cadence: Cadence, effective: Date) -> Schedule
 pub spec fn takes_effect(instruction: Instruction, sent: Date) -> Date {
   if instruction.effective is some(given) { return given }
   match instruction.action {
-    :open(_, _, cadence) if cadence.start is some(start) and start > sent => start
+    :open(_, _, cadence, _) if cadence.start is some(start) and start > sent => start
     :change(changes) if changes.cadence?.start is some(start) and start > sent => start
     else => sent
   }
@@ -167,6 +174,7 @@ spec fn is_changed(
           } else {
             was.terms_on(date).schedule
           },
+          notice: changes.notice else was.terms_on(date).notice,
           source,
         }
       }

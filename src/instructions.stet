@@ -12,15 +12,24 @@ import unicode
 import ./amount { Amount }
 import ./cadence { Cadence }
 import ./lookalikes
+import ./notice { Notice }
 import ./replies
 
 pub const max_years_away = 50
 
 pub data Instruction { reference: Text, effective: Date?, action: Action }
 
-pub type Action = open(payee: Text, amount: Amount, cadence: Cadence) | change(Changes) | cancel
+pub type Action =
+  | open(payee: Text, amount: Amount, cadence: Cadence, notice: Notice)
+  | change(Changes)
+  | cancel
 
-pub data Changes { payee: Text? = none, amount: Amount? = none, cadence: Cadence? = none }
+pub data Changes {
+  payee: Text? = none,
+  amount: Amount? = none,
+  cadence: Cadence? = none,
+  notice: Notice? = none,
+}
 
 // `line` is the line of the email that it's about, and `below` is a later one that it casts doubt
 // on.
@@ -35,7 +44,7 @@ Mistake is Shown {
 
 pub table Problem   | message: Str {
   unknown_heading   | "this looks like an instruction, which must begin with New order:, Change order: or Cancel order:"
-  unknown_field     | "expected Payee, Amount, Schedule, Effective or a blank line"
+  unknown_field     | "expected Payee, Amount, Schedule, Notice, Effective or a blank line"
   stray_field       | "this looks like a Payee, Amount, Schedule or Effective line, which must follow a New order, Change order or Cancel order line with no blank line between"
   stray_from        | "this isn't the header of an earlier email, and a date belongs on an instruction's Effective line"
   unquoted_copy     | "this seems to begin an earlier email with no > marks, so the instruction below it may be an old one"
@@ -43,9 +52,10 @@ pub table Problem   | message: Str {
   bad_name          | "expected a name, with no control characters, and no other heading or field on its line"
   bad_amount        | "expected an amount above zero, such as GBP 1,250.00"
   bad_schedule      | "expected a schedule such as monthly on the 31st, every second Friday or quarterly"
+  bad_notice        | "expected a notice of 0 to 30 working days, such as 3 working days, or default"
   bad_date          | "expected a real date, written as 2027-03-31"
   incomplete_order  | "a new order needs a Payee, an Amount and a Schedule"
-  empty_change      | "a change needs a Payee, an Amount or a Schedule"
+  empty_change      | "a change needs a Payee, an Amount, a Schedule or a Notice"
   cancel_with_terms | "a cancellation takes only an Effective date"
 }
 
@@ -55,7 +65,7 @@ pub table Heading | label: Str {
   cancel          | "cancel order"
 }
 
-type Field = payee | amount | schedule | effective
+type Field = payee | amount | schedule | notice | effective
 
 // An instruction whose paragraph is still being read.
 type Draft {
@@ -104,7 +114,7 @@ pub fn parse(body: Str) -> List<Instruction> {
 pub fn mentions_instruction(text: Str) -> Bool {
   squeezed = lookalikes.visible(tidied(text)).replace(" ", "").lower_ascii()
   Heading.all.any(heading => squeezed.contains(heading.label.replace(" ", "")))
-    or Field.all.any(field => squeezed.contains("{field.name}:"))
+    or Field.all.any(field => field is not :notice and squeezed.contains("{field.name}:"))
 }
 
 // A reply often carries an earlier instruction, which mustn't be applied again, so quoted lines
@@ -162,6 +172,7 @@ fn Draft.add(edit self, label: Str, value: Str) {
     :payee => @changes.payee = parse_name(value) else fail Problem.bad_name
     :amount => @changes.amount = Amount.parse(value) else fail Problem.bad_amount
     :schedule => @changes.cadence = Cadence.parse(value) else fail Problem.bad_schedule
+    :notice => @changes.notice = Notice.parse(value) else fail Problem.bad_notice
     :effective => @effective = Date.parse(value) else fail Problem.bad_date
   }
 }
@@ -172,7 +183,7 @@ fn Draft.finish(self) -> Instruction {
     :open => {
       (some(payee), some(amount), some(cadence)) =
         (@changes.payee, @changes.amount, @changes.cadence) else fail Problem.incomplete_order
-      :open(payee, amount, cadence)
+      :open(payee, amount, cadence, @changes.notice else :office_default)
     }
     :change => if has_terms { :change(@changes) } else { fail Problem.empty_change }
     :cancel => if has_terms { fail Problem.cancel_with_terms } else { :cancel }
@@ -183,7 +194,7 @@ fn Draft.finish(self) -> Instruction {
 
 pub fn Instruction.heading(self) -> Heading {
   match @action {
-    :open(_, _, _) => :open
+    :open(_, _, _, _) => :open
     :change(_) => :change
     :cancel => :cancel
   }
@@ -197,7 +208,7 @@ pub fn Instruction.effective_date(self, sent: Date) -> Date {
 
 fn Instruction.schedule_start(self) -> Date? {
   match @action {
-    :open(_, _, cadence) => cadence.start
+    :open(_, _, cadence, _) => cadence.start
     :change(changes) => changes.cadence?.start
     :cancel => none
   }
@@ -236,6 +247,7 @@ fn Changes.fields(self) -> List<Field> {
     :payee => @payee is not none
     :amount => @amount is not none
     :schedule => @cadence is not none
+    :notice => @notice is not none
     :effective => false
   })
 }

@@ -21,7 +21,7 @@ test "a new order, with prose around it" {
     Instruction {
       reference: "Office rent",
       effective: day("2027-01-01"),
-      action: :open("Acme: Lettings", money("£1250"), cadence),
+      action: :open("Acme: Lettings", money("£1250"), cadence, :office_default),
     },
   ]
 }
@@ -67,10 +67,12 @@ expect problem("Cancel order: \u{2060}") == :bad_name
 expect problem("Change order: a\nPayee: \u{1b}[2J") == :bad_name
 expect problem("Change order: a\nAmount: 1,25") == :bad_amount
 expect problem("Change order: a\nSchedule: often") == :bad_schedule
+expect problem("Change order: a\nNotice: 3 days") == :bad_notice
 expect problem("Cancel order: a\nEffective: 2027-02-31") == :bad_date
 expect problem("New order: a\nPayee: Acme\nAmount: 5") == :incomplete_order
 expect problem("Change order: a\nEffective: 2027-03-01") == :empty_change
 expect problem("Cancel order: a\nAmount: 5") == :cancel_with_terms
+expect problem("Cancel order: a\nNotice: default") == :cancel_with_terms
 
 test "a good instruction doesn't hide a bad paragraph" {
   good = "Change order: paper\nAmount: 5"

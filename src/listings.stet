@@ -37,12 +37,19 @@ pub fn Listing.new(order: Order, horizon: Horizon, policy: Policy) -> Listing {
 
 fn Policy.with_dates(self, take payment: Payment) -> Listed {
   due = payment.date
-  days = @notice else return Listed { payment, pay_by: none, remind_on: due }
+  days = @notice_for(payment) else return Listed { payment, pay_by: none, remind_on: due }
   pay_by = @workdays.on_or_before(due.day_number())
   remind_on = time.DayNumber.of(@workdays.before(pay_by, days)) else fail TooEarly { due }
   Listed {
     payment,
     pay_by: Date.from_day_number(pay_by),
     remind_on: Date.from_day_number(remind_on),
+  }
+}
+
+fn Policy.notice_for(self, payment: Payment) -> NoticeDays? {
+  match payment.terms.notice {
+    :days(days) => days
+    :office_default => @notice
   }
 }

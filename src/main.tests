@@ -591,3 +591,109 @@ test "a bad notice or file of closed days exits with 2, and writes nothing" with
     expect read_file("out") is none
   })
 }
+
+fn with_notice(instruction: Str, notice: Str) -> Text {
+  "{instruction.trim_end()}\nNotice: {notice}\n\n"
+}
+
+test "an order's own notice overrides the office's" with scenarios {
+  opened = with_notice(rent(), "3 working days")
+    + new_order("gas", "Flame", "50.00", "monthly on the 29th")
+  printed = """
+    Payments and reminders from 2027-03-01 to 2027-04-30
+
+    Order  Date            Remind                Amount  Payee
+
+    rent   2027-03-31 Wed  2027-03-24 Wed  GBP 1,250.00  Acme Lettings
+    rent   2027-04-30 Fri  2027-04-27 Tue  GBP 1,250.00  Acme Lettings
+
+    gas    2027-03-29 Mon  2027-03-25 Thu     GBP 50.00  Flame
+    gas    2027-04-29 Thu  2027-04-29 Thu     GBP 50.00  Flame
+
+    """
+  with_tool(() => {
+    write_file("closed", "# Bank holidays\n2027-03-29  # Easter Monday\n\n2027-03-26\n")
+    expect run_with("--from 2027-03-01 --until 2027-04-30 --closed closed", [sent_on(1, opened)])
+      == CommandResult { stdout: printed }
+  })
+}
+
+test "a payment takes the terms and the notice of its due date" with scenarios {
+  opened = new_order("rent", "Acme Lettings", "1,250.00", "monthly on the 1st")
+    + new_order("gas", "Flame", "50.00", "monthly on the 1st")
+  saved = [
+    sent_on(1, opened),
+    sent_on(
+      4,
+      change("rent", "Amount: GBP 1,300.00", "2027-03-01")
+        + "Cancel order: gas\nEffective: 2027-02-28",
+    ),
+    sent_on(5, change("rent", "Notice: 10 working days", "2027-04-15")),
+    sent_on(
+      6,
+      change("rent", "Notice: 5 working days", "2027-04-01")
+        + change("rent", "Notice: default", "2027-06-01"),
+    ),
+  ]
+
+  printed = """
+    Payments and reminders from 2027-02-01 to 2027-06-01
+
+    Order  Date                  Remind                Amount  Payee
+
+    rent   2027-02-01 Mon        2027-01-27 Wed  GBP 1,250.00  Acme Lettings
+    rent   2027-03-01 Mon        2027-02-24 Wed  GBP 1,300.00  Acme Lettings
+    rent   2027-04-01 Thu        2027-03-25 Thu  GBP 1,300.00  Acme Lettings
+    rent   2027-05-01 Sat        2027-04-23 Fri  GBP 1,300.00  Acme Lettings
+    rent   2027-06-01 Tue        2027-05-27 Thu  GBP 1,300.00  Acme Lettings
+
+    gas    2027-02-01 Mon        2027-01-27 Wed     GBP 50.00  Flame
+    gas    2027-02-28 cancelled
+
+    Note: a later email replaced the change to rent from 2027-04-15.
+
+    """
+  with_tool(() => {
+    expect run_with("--from 2027-02-01 --until 2027-06-01 --notice 3", saved)
+      == CommandResult { stdout: printed }
+  })
+}
+
+test "a longer notice may remind of a later payment first, or along with an earlier one"
+    with scenarios {
+  opened = new_order("paper", "Quire", "80", "every Friday")
+  longer = change("paper", "Notice: 15 working days", "2027-02-20")
+  with_tool(() => {
+    expect run_with("--from 2027-02-01 --until 2027-02-12", [sent_on(1, opened + longer)]).exit_code
+      == 0
+    expect saved_subjects() == [
+      "Due 2027-02-05: GBP 80.00 to Quire (paper) and 1 more",
+      "Due 2027-02-12: GBP 80.00 to Quire (paper) and 1 more",
+    ]
+
+    file = read_file("out") else panic("the reminders were saved")
+    expect file.contains("Pay it by Friday 5 March") and not file.contains("19 February")
+  })
+}
+
+test "changes of notice are held to date order, and copies of them to their value" with scenarios {
+  three_days = change("rent", "Notice: 3 working days", "2027-03-01")
+  with_tool(() => {
+    earlier = change("rent", "Notice: default", "2027-02-01")
+    expect is_refused_for(
+      run_until_may([sent_on(4, rent_and_gas() + three_days + earlier)]),
+      "undoes",
+    )
+
+    saved = sent_on(4, rent_and_gas() + three_days)
+    reply = change("gas", "Amount: GBP 95", "2027-03-01") + quoted(three_days)
+    expect is_refused_for(
+      run_until_may([saved, sent_on(5, reply.replace("3 working", "4 working"))]),
+      "rent",
+    )
+    expect run_until_may([
+      saved,
+      sent_on(5, reply.replace("working days", "WORKING DAY")),
+    ]).exit_code == 0
+  })
+}

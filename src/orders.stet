@@ -2,12 +2,20 @@
 
 import time { Date }
 import ./amount { Amount }
+import ./notice { Notice }
 import ./schedule { Schedule }
 
 // The email that an instruction came in.
 pub data Source { sender: Text, sent: Date }
 
-pub data Terms { payee: Text, amount: Amount, schedule: Schedule, source: Source }
+pub data Terms {
+  payee: Text,
+  amount: Amount,
+  schedule: Schedule,
+  notice: Notice = :office_default,
+  source: Source,
+}
+
 pub data Payment { date: Date, terms: Terms }
 
 // A term that is none stays as it was.
@@ -16,16 +24,18 @@ pub data Amendment {
   payee: Text? = none,
   amount: Amount? = none,
   schedule: Schedule? = none,
+  notice: Notice? = none,
   source: Source,
 }
 
-type Term = payee | amount | schedule
+type Term = payee | amount | schedule | notice
 
 fn Amendment.gives(self, term: Term) -> Bool {
   match term {
     :payee => @payee is not none
     :amount => @amount is not none
     :schedule => @schedule is not none
+    :notice => @notice is not none
   }
 }
 
@@ -59,6 +69,7 @@ pub fn Order.amend(edit self, take amendment: Amendment) {
       @terms_on(date).payee == (amendment.payee else (old self).terms_on(date).payee)
         and @terms_on(date).amount == (amendment.amount else (old self).terms_on(date).amount)
         and @terms_on(date).schedule == (amendment.schedule else (old self).terms_on(date).schedule)
+        and @terms_on(date).notice == (amendment.notice else (old self).terms_on(date).notice)
         and @terms_on(date).source == amendment.source
     }
   }
@@ -94,11 +105,13 @@ pub fn Order.last_day(self) -> Date? {
 pub fn Order.terms_on(self, date: Date) -> Terms {
   payee = @amendments.last_where(each => each.effective <= date and each.payee is not none)
   amount = @amendments.last_where(each => each.effective <= date and each.amount is not none)
+  notice = @amendments.last_where(each => each.effective <= date and each.notice is not none)
   latest = @amendments.last_where(each => each.effective <= date)
   Terms {
     payee: payee?.payee else @original.payee,
     amount: amount?.amount else @original.amount,
     schedule: @schedule_on(date),
+    notice: notice?.notice else @original.notice,
     source: latest?.source else @original.source,
   }
 }
