@@ -117,3 +117,10 @@ test "a date is refused just when its year is over 50 from the year sent" (year:
 }
 
 test "50 years either way is the limit" { check_year(each(27, 1976, 1977, 2077, 2078)) }
+
+test "a part that's only HTML is refused for a notice, and not for a footer that says notice" {
+  html = each("<p><b>Notice</b>:&nbsp;3 working days</p>", "<td>Notice:</td><td>default</td>")
+  expect parse(plain_beside(html)) fails :instruction_in_html
+  footer = each("<b>Confidentiality notice:</b> this email is private", "Notice: defaults apply")
+  expect parse(plain_beside(footer)).email.instructions.size == 1
+}

@@ -45,7 +45,7 @@ Mistake is Shown {
 pub table Problem   | message: Str {
   unknown_heading   | "this looks like an instruction, which must begin with New order:, Change order: or Cancel order:"
   unknown_field     | "expected Payee, Amount, Schedule, Notice, Effective or a blank line"
-  stray_field       | "this looks like a Payee, Amount, Schedule or Effective line, which must follow a New order, Change order or Cancel order line with no blank line between"
+  stray_field       | "this looks like a Payee, Amount, Schedule, Notice or Effective line, which must follow a New order, Change order or Cancel order line with no blank line between"
   stray_from        | "this isn't the header of an earlier email, and a date belongs on an instruction's Effective line"
   unquoted_copy     | "this seems to begin an earlier email with no > marks, so the instruction below it may be an old one"
   repeated_field    | "the instruction already has this field"
@@ -115,6 +115,7 @@ pub fn mentions_instruction(text: Str) -> Bool {
   squeezed = lookalikes.visible(tidied(text)).replace(" ", "").lower_ascii()
   Heading.all.any(heading => squeezed.contains(heading.label.replace(" ", "")))
     or Field.all.any(field => field is not :notice and squeezed.contains("{field.name}:"))
+    or lookalikes.has_notice_field(tidied(text))
 }
 
 // A reply often carries an earlier instruction, which mustn't be applied again, so quoted lines

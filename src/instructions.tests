@@ -103,6 +103,8 @@ table Line      | text: Str                    | has_meaning: Bool {
   change        | "Change order: b"            | true
   amount        | "Amount: 5"                  | true
   effective     | "Effective: 2027-04-01"      | true
+  notice        | "Notice: 3 working days"     | true
+  footer        | "Notice: this is private"    | false
   loose_heading | "Cancel order c"             | true
   loose_field   | "Effective date: 2027-05-01" | true
   range_start   | "From: 2027-03-01"           | true
@@ -111,7 +113,12 @@ table Line      | text: Str                    | has_meaning: Bool {
 }
 
 fn written_out(instruction: Instruction) -> List<Line> {
-  var lines: List<Line> = if instruction.action is :cancel { [:cancel] } else { [:change, :amount] }
+  var lines: List<Line> = [if instruction.action is :cancel { :cancel } else { :change }]
+  if instruction.action is :change(changes) {
+    if changes.amount is not none { lines.push(:amount) }
+    if changes.notice is not none { lines.push(:notice) }
+  }
+
   if instruction.effective is not none { lines.push(:effective) }
   lines
 }
@@ -125,7 +132,7 @@ test "in any short email that's accepted, every line with a meaning is acted on"
       == lines.filter(line => line.has_meaning).sorted_by(line => Int(line))
   }
 
-  expect accepted > 3.pow(4)  // There are that many with no meaning at all.
+  expect accepted > 4.pow(4)  // There are that many with no meaning at all.
 }
 
 fn all_emails(size: Int) -> List<List<Line>> {
@@ -160,7 +167,14 @@ test "a heading or a field is never passed over, whatever is before it on its li
     "New order: paper",
     "Effective: 2027-04-01",
   )
-  part = each("Cancel order: b", "CHANGE ORDER : b", "Effective: 1 June", "amount: 6", "Payee:B")
+  part = each(
+    "Cancel order: b",
+    "CHANGE ORDER : b",
+    "Effective: 1 June",
+    "amount: 6",
+    "Payee:B",
+    "notice: 3 days",
+  )
   line = "{before}{each(" ", "\t", "\r", "\u{2028}")}{part}"
   rest = if before.starts_with("New") { "Payee: p\nAmount: 1\nSchedule: weekly" } else { "" }
   expect problem("Change order: a\nAmount: 5\n{line}\n{rest}") is not none
@@ -182,7 +196,7 @@ test "no invisible character hides a heading or a field" {
     mark = Char.of(u32(number)) else continue
     if not unicode.is_default_ignorable(mark) { continue }
 
-    for line in ["Can~cel or~der: b", "Ef~fec~tive: 1 June"] {
+    for line in ["Can~cel or~der: b", "Ef~fec~tive: 1 June", "No~tice: ~3 working days"] {
       hidden = line.replace("~", "{mark}")
       expect mentions_instruction(hidden)
       found = parse("Cancel order: a\n\n{hidden}") catch _ { continue }

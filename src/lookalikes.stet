@@ -15,6 +15,8 @@ const other_heading_words: List<Text> = [
 const field_words: List<Text> = ["payee", "amount", "schedule", "effective"]
 const date_words: List<Text> = ["from", "to", "until", "date", "start", "starting", "end", "ending"]
 
+const marks_before_value = ascii_set(" *_+-")
+
 // Before a colon, more words than this are a sentence, and not a label.
 const max_label_words = 3
 
@@ -47,7 +49,21 @@ pub fn find_label(text: Str) -> Lookalike? {
     }
   }
 
-  none
+  if has_notice_field(text) { :field } else { none }
+}
+
+// Footers often say "notice:", so it only counts as a field before a number or "default".
+pub fn has_notice_field(text: Str) -> Bool {
+  pieces = text.split(':').list()
+  for at in 1..pieces.size {
+    if starts_like_notice(pieces[at]) and words_of(pieces[at - 1]) is [.., "notice"] { return true }
+  }
+
+  false
+}
+
+fn starts_like_notice(value: Str) -> Bool {
+  is_number(visible(value).trim_chars(marks_before_value)) or words_of(value) is ["default", ..]
 }
 
 fn is_unfinished(line: Str) -> Bool {

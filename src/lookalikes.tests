@@ -44,6 +44,10 @@ test "a field that's written wrongly is noticed" {
     "Amount 5",
     "Payee name: Acme",
     "Schedule weekly",
+    "Notice: 3 working days",
+    "NOTICE :45",
+    "*Notice:* -1 days",
+    "- Notice: Default.",
   )
   expect classify(line, each("", "Hello,")) == :field
 }
@@ -60,6 +64,14 @@ test "greetings, signatures and other prose are let through" {
     "New address: 12 Mount Street",
     "Order number: 1234",
     "Tel: 555 0100",
+    "Confidentiality notice: this email is private",
+    "NOTICE:",
+    "Notice: we close at 12:30",
+    "Notice: defaulters will be charged",
+    "Copyright notice: © 2027 Acme",
+    "Notice is hereby given",
+    "Notice period: 30 days",
+    "Note: 3 invoices are attached",
     "To whom it may concern",
     "Cancer Research",
     "Stop by any time.",

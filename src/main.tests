@@ -697,3 +697,34 @@ test "changes of notice are held to date order, and copies of them to their valu
     ]).exit_code == 0
   })
 }
+
+test "a notice outside an instruction stops the run, and a footer doesn't" with scenarios {
+  opened =
+    with_notice(rent(), "1 working day") + new_order("gas", "Flame", "50.00", "monthly on the 20th")
+  footer = """
+    Thanks,
+    Pat
+
+    Confidentiality notice: this email is private.
+
+    NOTICE: please consider the environment.
+
+    Note: the lease was renewed.
+    """
+  printed = """
+    Payments and reminders from 2027-02-01 to 2027-02-28
+
+    Order  Date            Remind                Amount  Payee
+
+    rent   2027-02-28 Sun  2027-02-25 Thu  GBP 1,250.00  Acme Lettings
+
+    gas    2027-02-20 Sat  2027-02-20 Sat     GBP 50.00  Flame
+
+    """
+  with_tool(() => {
+    stray = sent_on(1, "{rent()}Notice: 3 working days")
+    expect is_refused_for(run_with("--from 2027-01-07 --until 2027-03-31", [stray]), "Notice")
+    expect run_with("--from 2027-02-01 --until 2027-02-28", [sent_on(1, opened + footer)])
+      == CommandResult { stdout: printed }
+  })
+}
