@@ -12,9 +12,13 @@ import ./letters
 import ./listings { Listing, Policy }
 import ./orders { Horizon }
 import ./report
+import ./workdays { Workdays }
 
 // From 2027-12-01, so it has a new year, a leap day and four quarters.
 const calendar_size = 370
+
+// There are pages beyond that, for the payments that are reminded within it.
+const page_count = calendar_size + 130
 
 type Page = Int where 0 <= it < calendar_size
 type Pounds = Int where 1 <= it <= 999
@@ -32,10 +36,28 @@ table Frequency | is_by_weeks: Bool | interval: Int {
 // A schedule as it's written. Only the kind of day that suits the frequency is used.
 data Wording { frequency: Frequency, on: (Weekday, time.Day)?, start: Page? }
 
-data Opening { effective: Page?, wording: Wording }
+type Days = Int where 0 <= it <= 30
+type Notice = days(Days) | usual
 
-// A change with no payee or schedule gives an amount, so that it's never empty.
-type Edit = change(Payee?, Pounds?, Wording?) | restate(Pounds) | move(Weekday, time.Day) | cancel
+data Opening { effective: Page?, wording: Wording, notice: Notice? }
+
+// The pages from `first` to `first + more`. Three of them can't close the office for 60 days.
+type MoreDays = Int where 0 <= it <= 14
+data Closure { first: Page, more: MoreDays }
+type Closures = List<Closure> where it.size <= 3
+
+data Office { notice: Days?, closures: Closures }
+
+// `page` is the due date's, and `remind` may be before the first page.
+data Due { page: Int, entry: Entry, pay_by: Int?, remind: Int }
+
+// A change with no payee, schedule or notice gives an amount, so that it's never empty.
+type Edit =
+  | change(Payee?, Pounds?, Wording?, Notice?)
+  | restate(Pounds)
+  | give_notice(Notice)
+  | move(Weekday, time.Day)
+  | cancel
 
 type Delay = Int where 0 <= it <= 30
 data Step { days_later: Delay, name: Name, is_shouted: Bool, effective: Page?, change: Edit }
@@ -43,8 +65,8 @@ type Steps = List<Step> where it.size <= 10
 
 // `day` is a weekday's number or a day of the month.
 data Plan { frequency: Frequency, day: Int, due_pages: List<Int> }
-data Entry { payee: Payee, pounds: Int, plan: Int, instructed: Int }
-type Term = payee | pounds | plan
+data Entry { payee: Payee, pounds: Int, plan: Int, notice: Notice, instructed: Int }
+type Term = payee | pounds | plan | notice
 
 // A change is pencilled in on its effective page, once for each term that it gives. It's struck out
 // if the last change to write over it is from an earlier page.
@@ -81,7 +103,7 @@ fn plan_for(wording: Wording, effective: Int, old_day: Int? = none) -> Plan {
   wanted = asked_day(wording) else old_day else own_day
 
   var due_pages = List<Int>(), matches = 0
-  for page in start..calendar_size + 31 {
+  for page in start..page_count + 31 {
     date = date_of(page)
     is_match = if frequency.is_by_weeks {
       date.weekday() == wanted
@@ -104,9 +126,10 @@ fn effective_page(given: Page?, wording: Wording?, sent: Int) -> Int {
 
 fn Calendar.new(opening: Opening, sent: Int) -> Calendar {
   start = effective_page(opening.effective, opening.wording, sent)
-  entry = Entry { payee: :acme, pounds: 100, plan: 0, instructed: sent }
+  notice: Notice = opening.notice else :usual
+  entry = Entry { payee: :acme, pounds: 100, plan: 0, notice, instructed: sent }
   plans: List<Plan> = [plan_for(opening.wording, start)]
-  Calendar { start, last: none, plans, pages: List.filled(calendar_size, entry) }
+  Calendar { start, last: none, plans, pages: List.filled(page_count, entry) }
 }
 
 fn Calendar.plan_on(self, page: Int) -> Int { @pages[max(page, @start)].plan }
@@ -149,16 +172,17 @@ fn Calendar.pencil_in(edit self, page: Int, term: Term) {
 fn Calendar.record(edit self, step: Step, sent: Int) -> Text {
   name = if step.is_shouted { step.name.name.upper_ascii() } else { "{step.name}" }
   heading = "order: {name}\n{effective_line(step.effective)}"
-  (payee, pounds, wording): (Payee?, Pounds?, Wording?) = match step.change {
-    :change(none, none, none) => (none, 1, none)
-    :change(payee, pounds, wording) => (payee, pounds, wording)
+  (payee, pounds, wording, notice): (Payee?, Pounds?, Wording?, Notice?) = match step.change {
+    :change(none, none, none, none) => (none, 1, none, none)
+    :change(payee, pounds, wording, notice) => (payee, pounds, wording, notice)
+    :give_notice(notice) => (none, none, none, notice)
     :restate(pounds) => {
       frequency = @plans[@plan_on(step.effective else sent)].frequency
-      (none, pounds, Wording { frequency, on: none, start: none })
+      (none, pounds, Wording { frequency, on: none, start: none }, none)
     }
     :move(weekday, month_day) => {
       frequency = @plans[@plan_on(step.effective else sent)].frequency
-      (none, none, Wording { frequency, on: (weekday, month_day), start: none })
+      (none, none, Wording { frequency, on: (weekday, month_day), start: none }, none)
     }
     :cancel => {
       page = step.effective else sent
@@ -168,7 +192,7 @@ fn Calendar.record(edit self, step: Step, sent: Int) -> Text {
   }
 
   effective = effective_page(step.effective, wording, sent)
-  var plan: Int? = none, text = "Change {heading}"
+  var plan: Int? = none, text = "Change {heading}{notice_line(notice)}"
   if payee is some(given) { text.add("Payee: {given}\n") }
   if pounds is some(given) { text.add("Amount: {given}\n") }
   if wording is some(given) {
@@ -179,12 +203,14 @@ fn Calendar.record(edit self, step: Step, sent: Int) -> Text {
   if payee is not none { @pencil_in(effective, :payee) }
   if pounds is not none { @pencil_in(effective, :pounds) }
   if wording is not none { @pencil_in(effective, :plan) }
+  if notice is not none { @pencil_in(effective, :notice) }
 
   for edit entry in @pages[effective..] {
     entry = Entry {
       payee: payee else entry.payee,
       pounds: pounds else entry.pounds,
       plan: plan else entry.plan,
+      notice: notice else entry.notice,
       instructed: sent,
     }
   }
@@ -196,6 +222,42 @@ fn Calendar.due_on(self, page: Int) -> Entry? {
   entry = @pages[page]
   is_live = @start <= page <= (@last else page)
   if is_live and @plans[entry.plan].due_pages.has(page) { entry } else { none }
+}
+
+fn Office.is_open(self, page: Int) -> Bool {
+  date_of(page).weekday() <= 5
+    and not @closures.any(closure => closure.first <= page <= closure.first + closure.more)
+}
+
+// Leafs back from the due date. The first open day is the pay-by day.
+fn Office.due(self, page: Int, entry: Entry) -> Due {
+  notice: Days? = if entry.notice is :days(own) { own } else { @notice }
+  days = notice else return Due { page, entry, pay_by: none, remind: page }
+  var open_pages = List<Int>(), at = page
+  while open_pages.size <= days {
+    if @is_open(at) { open_pages.push(at) }
+    at -= 1
+  }
+
+  Due { page, entry, pay_by: open_pages[0], remind: open_pages[days] }
+}
+
+fn Calendar.listed(self, office: Office, first: Int, last: Int) -> List<Due> {
+  var listed = List<Due>()
+  for page in first..page_count {
+    due = office.due(page, @due_on(page) else continue)
+    if due.remind <= last { listed.push(due) }
+  }
+
+  listed
+}
+
+fn notice_line(notice: Notice?) -> Text {
+  match notice {
+    some(:days(days)) => "Notice: {days} working days\n"
+    some(:usual) => "Notice: default\n"
+    none => ""
+  }
 }
 
 fn effective_line(page: Page?) -> Text { "Effective: {date_of(page else return "")}\n" }
@@ -215,24 +277,32 @@ fn email_on(page: Int, number: Int, body: Str) -> Text {
   saved_email(time.format_http(date_of(page).start_of_day() + 1s * number), body)
 }
 
-fn expected_rows(calendars: [Calendar]) -> List<Text> {
+fn with_weekday(page: Int) -> Text {
+  "{date_of(page)} {Weekday.all[date_of(page).weekday() - 1].name[..3]}"
+}
+
+// `listed` has each order's payments.
+fn expected_rows(calendars: [Calendar], listed: [List<Due>], first: Int, last: Int) -> List<Text> {
+  has_notice = listed.any(dues => dues.any(due => due.pay_by is not none))
   var rows = List<Text>()
   for name in Name.all {
     calendar = calendars[Int(name)]
     earlier_rows = rows.size
-    for page in 0..calendar_size {
-      entry = calendar.due_on(page) else continue
-      weekday = Weekday.all[date_of(page).weekday() - 1].name[..3]
-      rows.push("{name} {date_of(page)} {weekday} {entry.pounds}.00 {entry.payee}")
+    for due in listed[Int(name)] {
+      remind = if has_notice { " {with_weekday(due.remind)}" } else { "" }
+      rows.push("{name} {with_weekday(due.page)}{remind} {due.entry.pounds}.00 {due.entry.payee}")
     }
 
-    if calendar.last is some(page) { rows.push("{name} {date_of(page)} cancelled") }
+    if calendar.last is some(page) and page <= last {
+      rows.push("{name} {date_of(page)} cancelled")
+    }
+
     if rows.size == earlier_rows { rows.push("{name} nothing due") }
   }
 
   for name in Name.all {
     calendar = calendars[Int(name)]
-    for page in 0..=(calendar.last else calendar_size) {
+    for page in first..=min(calendar.last else last, last) {
       if calendar.pencilled.any(each => each.page == page and each.is_struck_out) {
         rows.push("note: a later email replaced the change to {name} from {date_of(page)}.")
       }
@@ -247,32 +317,54 @@ fn printed_rows(printed: Str) -> List<Text> {
   rows.map(row => row.words().list().join(" ").lower_ascii())
 }
 
-// Each letter as its date, its subject and the day of its latest instruction.
-fn expected_letters(calendars: [Calendar]) -> List<Text> {
+// Each letter as its date, its subject and what its text says of each payment.
+fn expected_letters(listed: [List<Due>]) -> List<Text> {
   var expected = List<Text>()
-  for page in 0..calendar_size {
+  for page in -page_count..calendar_size {
     for name in Name.all {
-      entry = calendars[Int(name)].due_on(page) else continue
-      subject = "Due {date_of(page)}: {entry.pounds}.00 to {entry.payee} ({name})"
-      expected.push("{date_of(page)} | {subject} | {date_of(entry.instructed)}.")
+      dues = listed[Int(name)].filter(due => due.remind == page)
+      first = dues.first() else continue
+      subject = "Due {date_of(first.page)}: {first.entry.pounds}.00 to {first.entry.payee} ({name})"
+      more = if dues.size == 1 { "" } else { " and {dues.size - 1} more" }
+      expected.push("{date_of(page)} | {subject}{more} | {dues.flat_map(facts_of).join(" ")}")
     }
   }
 
   expected
 }
 
+// These words lead up to the facts of a payment, in this order.
+const lead_ins: List<Text> = ["due on ", "Pay it by ", "Payee:", "Amount:", "@example.com on "]
+
+fn facts_of(due: Due) -> List<Text> {
+  var facts: List<Text> = [in_words(due.page)]
+  if due.pay_by is some(page) { facts.push(in_words(page)) }
+  facts + ["{due.entry.payee}", "{due.entry.pounds}.00", "{date_of(due.entry.instructed)}."]
+}
+
+fn in_words(page: Int) -> Text { zone.format("%A %-d %B %Y.", date_of(page).start_of_day()) }
+
 fn written_letters(file: [u8]) -> List<Text> {
   mbox.parse(file).map(message => {
     letter = mime.parse(message.bytes, mime.Limits {}).0
     dated = zone.parse_email_date(letter.headers.get_text("date") else "") else panic("it's dated")
     subject = letter.headers.get_text("subject") else ""
-    "{dated.local_time().date} | {subject} | {letter.text_strict().words().last() else ""}"
+    var facts = List<Text>()
+    for line in letter.text_strict().lines() {
+      for words in lead_ins {
+        if line.cut_text(words).1 is some(fact) { facts.push(fact.trim()) }
+      }
+    }
+
+    "{dated.local_time().date} | {subject} | {facts.join(" ")}"
   })
 }
 
 test "any history agrees with the calendar, however its emails were saved" (
   openings: [Opening; 2],
   steps: Steps,
+  office: Office,
+  window: (Page, Page)?,
   is_reversed: Bool,
   is_saved_twice: Bool,
 ) {
@@ -281,7 +373,7 @@ test "any history agrees with the calendar, however its emails were saved" (
   for name in Name.all {
     opening = openings[Int(name)]
     calendars.push(Calendar(opening, sent))
-    first_body.add("New order: {name}\nPayee: acme\nAmount: 100\n")
+    first_body.add("New order: {name}\nPayee: acme\nAmount: 100\n{notice_line(opening.notice)}")
     first_body.add("{schedule_line(opening.wording)}{effective_line(opening.effective)}")
   }
 
@@ -297,11 +389,22 @@ test "any history agrees with the calendar, however its emails were saved" (
     saved.add(message)
   }
 
-  horizon = Horizon { first: date_of(0), last: date_of(calendar_size - 1) }
-  listings = saved.book().orders().map(order => Listing(order, horizon, Policy {}))
-  expect printed_rows(report.table_of(listings, horizon)) == expected_rows(calendars)
+  (first, last) = if window is some((a, b)) {
+    (min(a, b), max(a, b))
+  } else {
+    (0, calendar_size - 1)
+  }
+
+  listed = calendars.map(calendar => calendar.listed(office, first, last))
+
+  horizon = Horizon { first: date_of(first), last: date_of(last) }
+  closed = office.closures.map(each => "{date_of(each.first)} to {date_of(each.first + each.more)}")
+  policy = Policy { workdays: Workdays.parse(closed.join("\n")), notice: office.notice }
+  listings = saved.book().orders().map(order => Listing(order, horizon, policy))
+  expect printed_rows(report.table_of(listings, horizon))
+    == expected_rows(calendars, listed, first, last)
 
   var file = List<u8>()
   letters.write_mbox(listings, zone.Zone.new_utc(), bytes => file.extend(bytes))
-  expect written_letters(file) == expected_letters(calendars)
+  expect written_letters(file) == expected_letters(listed)
 }
