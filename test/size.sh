@@ -40,3 +40,18 @@ start=$(date +%s)
 [ "$(grep -c '^From ' out)" = 120000 ]
 [ "$(grep -c '^Note: ' table)" = 19000 ]
 echo "20,000 quoted orders and moves took $(( $(date +%s) - start )) s"
+
+# The longest notice, in an office that opens on just one day in eight weeks.
+python3 - > closed <<'END'
+from datetime import date, timedelta
+for n in range(-40, 110):
+    first = date(2027, 1, 5) + timedelta(weeks=8 * n)
+    print(first, "to", first + timedelta(days=54))
+END
+
+start=$(date +%s)
+"$PROGRAM" in --out out --from 2027-01-01 --until 2036-12-31 --notice 30 --closed closed > table
+[ "$(grep -c '^o' table)" = 177000 ]
+[ "$(grep -c '^A standing order is due' out)" = 177000 ]
+[ "$(grep -c '^From ' out)" = 96000 ]
+echo "177,000 payments with the longest notice took $(( $(date +%s) - start )) s"
