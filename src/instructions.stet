@@ -114,8 +114,10 @@ pub fn parse(body: Str) -> List<Instruction> {
 pub fn mentions_instruction(text: Str) -> Bool {
   squeezed = lookalikes.visible(tidied(text)).replace(" ", "").lower_ascii()
   Heading.all.any(heading => squeezed.contains(heading.label.replace(" ", "")))
-    or Field.all.any(field => field is not :notice and squeezed.contains("{field.name}:"))
-    or lookalikes.has_notice_field(tidied(text))
+    or Field.all.any(field => {
+      squeezed.contains("{field.name}:")
+        and (field is not :notice or lookalikes.has_notice_field(tidied(text)))
+    })
 }
 
 // A reply often carries an earlier instruction, which mustn't be applied again, so quoted lines

@@ -17,7 +17,7 @@ const own_address = "reminders@{own_domain}"
 const order_header = "X-Standing-Order"
 
 // The listed payments of one order that are reminded on one date, by due date.
-data Reminder { reference: Str, date: Date, payments: List<Listed> }
+data Reminder { reference: Str, date: Date, payments: List<Frozen<Listed>> }
 
 // Passes `add` the mbox a message at a time, with all the orders' reminders in date order.
 pub fn write_mbox<E>(listings: [Listing], office: Zone, add: fn([u8]) fails E) {

@@ -14,7 +14,8 @@ pub data Listed { payment: Payment, pay_by: Date?, remind_on: Date }
 pub fn Listed.has_notice(self) -> Bool { @pay_by is not none }
 
 // `payments` is by due date. Their reminder dates may be in another order, if the notice changes.
-pub data Listing { order: Order, payments: List<Listed> }
+// They're frozen so that the reminders can share them.
+pub data Listing { order: read Order, payments: List<Frozen<Listed>> }
 
 // A payment whose reminder would come before the calendar's first day.
 pub data TooEarly { due: Date }
@@ -26,10 +27,10 @@ pub fn Listing.new(order: Order, horizon: Horizon, policy: Policy) -> Listing {
   reach = policy.workdays.after(horizon.last.day_number(), notice.max_days + 1)
   last = Date.from_day_number(min(reach, last_date.day_number()))
 
-  var payments = List<Listed>()
+  var payments = List<Frozen<Listed>>()
   for payment in take order.payments(Horizon { first: horizon.first, last }) {
     listed = policy.with_dates(payment)
-    if listed.remind_on <= horizon.last { payments.push(listed) }
+    if listed.remind_on <= horizon.last { payments.push(Frozen.of(listed)) }
   }
 
   Listing { order, payments }

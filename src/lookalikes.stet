@@ -45,23 +45,24 @@ pub fn find_label(text: Str) -> Lookalike? {
     match words_of(pieces[at - 1]) {
       [.., "new" | "change" | "cancel", "order"] => return :heading
       [.., word] if field_words.has(word) => return :field
+      [.., "notice"] if starts_like_notice(pieces[at]) => return :field
       else => {}
     }
   }
 
-  if has_notice_field(text) { :field } else { none }
+  none
 }
 
-// Footers often say "notice:", so it only counts as a field before a number or "default".
 pub fn has_notice_field(text: Str) -> Bool {
   pieces = text.split(':').list()
   for at in 1..pieces.size {
-    if starts_like_notice(pieces[at]) and words_of(pieces[at - 1]) is [.., "notice"] { return true }
+    if words_of(pieces[at - 1]) is [.., "notice"] and starts_like_notice(pieces[at]) { return true }
   }
 
   false
 }
 
+// Footers often say "notice:", so it only counts as a field before a number or "default".
 fn starts_like_notice(value: Str) -> Bool {
   is_number(visible(value).trim_chars(marks_before_value)) or words_of(value) is ["default", ..]
 }
