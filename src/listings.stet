@@ -23,12 +23,77 @@ pub data TooEarly { due: Date }
 const last_date = Date { year: 9999, month: 12, day: 31 }
 
 pub fn Listing.new(order: Order, horizon: Horizon, policy: Policy) -> Listing {
+  claim if succeeds { result.order == order }
+
+  // Each is a payment that's due anyway, on the same terms, and has the dates that it should.
+  claim if succeeds {
+    every listed in result.payments {
+      order.payment_on(listed.payment.date) == listed.payment
+        and policy.has_right_dates(listed)
+        and horizon.first <= listed.payment.date
+        and listed.remind_on <= horizon.last
+    }
+  }
+
+  // None is there twice.
+  claim if succeeds {
+    every i in 0..result.payments.size {
+      every j in 0..i {
+        result.payments[j].payment.date < result.payments[i].payment.date
+      }
+    }
+  }
+
+  // None is missed, however far beyond the horizon it's due.
+  claim if succeeds {
+    every due: Date {
+      every remind_on: Date {
+        if order.payment_on(due) is some(payment)
+            and policy.reminds_on(payment, remind_on)
+            and horizon.first <= due
+            and remind_on <= horizon.last {
+          any listed in result.payments { listed.payment == payment }
+        }
+      }
+    }
+  }
+
   // Even with the longest notice, nothing that's due later is reminded within the horizon.
   reach = policy.workdays.after(horizon.last.day_number(), notice.max_days + 1)
   last = Date.from_day_number(min(reach, last_date.day_number()))
 
+  prove every due: Date {
+    every remind_on: Date {
+      if order.payment_on(due) is some(payment)
+          and policy.reminds_on(payment, remind_on)
+          and remind_on <= horizon.last {
+        due <= last
+      }
+    }
+  } by {
+    due_within_reach(policy, order, horizon.last, reach, due, remind_on)
+    time.date_round_trip_from_day(reach)
+  }
+
+  candidates = order.payments(Horizon { first: horizon.first, last })
   var payments = List<Frozen<Listed>>()
-  for payment in take order.payments(Horizon { first: horizon.first, last }) {
+  for done, payment in candidates {
+    invariant every listed in payments {
+      every later in candidates[done..] { listed.payment.date < later.date }
+    }
+
+    invariant every i in 0..payments.size {
+      every j in 0..i { payments[j].payment.date < payments[i].payment.date }
+    }
+
+    invariant every earlier in candidates[..done] {
+      every remind_on: Date {
+        if policy.reminds_on(earlier, remind_on) and remind_on <= horizon.last {
+          any listed in payments { listed.payment == earlier }
+        }
+      }
+    }
+
     listed = policy.with_dates(payment)
     if listed.remind_on <= horizon.last { payments.push(Frozen.of(listed)) }
   }
@@ -37,10 +102,28 @@ pub fn Listing.new(order: Order, horizon: Horizon, policy: Policy) -> Listing {
 }
 
 fn Policy.with_dates(self, take payment: Payment) -> Listed {
+  claim if succeeds { result.payment == payment and @has_right_dates(result) }
+
+  // It only fails if no date would do, and otherwise no other would.
+  claim every date: Date {
+    if @reminds_on(payment, date) { succeeds and result.remind_on == date }
+  }
+
   due = payment.date
   days = @notice_for(payment) else return Listed { payment, pay_by: none, remind_on: due }
   pay_by = @workdays.on_or_before(due.day_number())
-  remind_on = time.DayNumber.of(@workdays.before(pay_by, days)) else fail TooEarly { due }
+  earlier = @workdays.before(pay_by, days)
+  proof workdays.counts_add_up(@workdays, earlier, pay_by, time.epoch_day(due))
+  prove every date: Date {
+    if @leaves(date, days, due) { time.epoch_day(date) == earlier }
+  } by {
+    workdays.later_leaves_fewer(@workdays, earlier, time.epoch_day(date), time.epoch_day(due))
+    workdays.later_leaves_fewer(@workdays, time.epoch_day(date), earlier, time.epoch_day(due))
+  }
+
+  remind_on = time.DayNumber.of(earlier) else fail TooEarly { due }
+  proof time.date_round_trip_from_day(pay_by)
+  proof time.date_round_trip_from_day(remind_on)
   Listed {
     payment,
     pay_by: Date.from_day_number(pay_by),
@@ -53,4 +136,49 @@ fn Policy.notice_for(self, payment: Payment) -> NoticeDays? {
     :days(days) => days
     :office_default => @notice
   }
+}
+
+// What follows says when a payment is to be reminded, for the claims.
+
+spec fn Policy.asked_notice(self, payment: Payment) -> NoticeDays? {
+  if payment.terms.notice is :days(own) { own } else { @notice }
+}
+
+// Whether `date` is a working day that leaves just `days` more of them until `due`.
+spec fn Policy.leaves(self, date: Date, days: Int, due: Date) -> Bool {
+  date <= due
+    and @workdays.is_working(time.epoch_day(date))
+    and @workdays.count_after(time.epoch_day(date), time.epoch_day(due)) == days
+}
+
+spec fn Policy.reminds_on(self, payment: Payment, date: Date) -> Bool {
+  days = @asked_notice(payment) else return date == payment.date
+  @leaves(date, days, payment.date)
+}
+
+spec fn Policy.has_right_dates(self, listed: Listed) -> Bool {
+  @reminds_on(listed.payment, listed.remind_on)
+    and (listed.pay_by is none) == (@asked_notice(listed.payment) is none)
+    and if listed.pay_by is some(pay_by) { @leaves(pay_by, 0, listed.payment.date) }
+}
+
+proof fn due_within_reach(
+  policy: Policy,
+  order: Order,
+  last: Date,
+  reach: Int,
+  due: Date,
+  remind_on: Date,
+) {
+  require time.epoch_day(last) <= reach
+  require policy.workdays.count_after(time.epoch_day(last), reach) > notice.max_days
+
+  claim if order.payment_on(due) is some(payment)
+      and policy.reminds_on(payment, remind_on)
+      and remind_on <= last {
+    time.epoch_day(due) <= reach
+  }
+
+  workdays.counts_add_up(policy.workdays, time.epoch_day(remind_on), time.epoch_day(last), reach)
+  workdays.counts_add_up(policy.workdays, time.epoch_day(remind_on), reach, time.epoch_day(due))
 }
