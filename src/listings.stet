@@ -58,6 +58,35 @@ pub fn Listing.new(order: Order, horizon: Horizon, policy: Policy) -> Listing {
     }
   }
 
+  // Whatever the notice and the closed days, nothing that's due within the horizon drops out.
+  claim if succeeds {
+    every due: Date {
+      if horizon.first <= due <= horizon.last and order.payment_on(due) is some(payment) {
+        any listed in result.payments { listed.payment == payment }
+      }
+    }
+  }
+
+  // No reminder comes too late or after a cancellation, and none with notice at a weekend.
+  claim if succeeds {
+    every listed in result.payments {
+      listed.remind_on <= listed.payment.date
+        and (every effective in order.cancellations { listed.remind_on <= effective })
+        and if listed.pay_by is some(pay_by) {
+          listed.remind_on.weekday() <= 5 and pay_by.weekday() <= 5
+        }
+    }
+  }
+
+  // It only fails for a payment that no date in the calendar could remind in time.
+  claim if fails {
+    any due: Date {
+      horizon.first <= due
+        and order.payment_on(due) is some(payment)
+        and every date: Date { not policy.reminds_on(payment, date) }
+    }
+  }
+
   // Even with the longest notice, nothing that's due later is reminded within the horizon.
   reach = policy.workdays.after(horizon.last.day_number(), notice.max_days + 1)
   last = Date.from_day_number(min(reach, last_date.day_number()))
@@ -91,6 +120,12 @@ pub fn Listing.new(order: Order, horizon: Horizon, policy: Policy) -> Listing {
         if policy.reminds_on(earlier, remind_on) and remind_on <= horizon.last {
           any listed in payments { listed.payment == earlier }
         }
+      }
+    }
+
+    invariant every earlier in candidates[..done] {
+      if earlier.date <= horizon.last {
+        any listed in payments { listed.payment == earlier }
       }
     }
 
