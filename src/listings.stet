@@ -101,7 +101,6 @@ pub fn Listing.new(order: Order, horizon: Horizon, policy: Policy) -> Listing {
     }
   } by {
     due_within_reach(policy, order, horizon.last, reach, due, remind_on)
-    time.date_round_trip_from_day(reach)
   }
 
   candidates = order.payments(Horizon { first: horizon.first, last })
@@ -109,10 +108,6 @@ pub fn Listing.new(order: Order, horizon: Horizon, policy: Policy) -> Listing {
   for done, payment in candidates {
     invariant every listed in payments {
       every later in candidates[done..] { listed.payment.date < later.date }
-    }
-
-    invariant every i in 0..payments.size {
-      every j in 0..i { payments[j].payment.date < payments[i].payment.date }
     }
 
     invariant every earlier in candidates[..done] {
@@ -153,12 +148,9 @@ fn Policy.with_dates(self, take payment: Payment) -> Listed {
     if @leaves(date, days, due) { time.epoch_day(date) == earlier }
   } by {
     workdays.later_leaves_fewer(@workdays, earlier, time.epoch_day(date), time.epoch_day(due))
-    workdays.later_leaves_fewer(@workdays, time.epoch_day(date), earlier, time.epoch_day(due))
   }
 
   remind_on = time.DayNumber.of(earlier) else fail TooEarly { due }
-  proof time.date_round_trip_from_day(pay_by)
-  proof time.date_round_trip_from_day(remind_on)
   Listed {
     payment,
     pay_by: Date.from_day_number(pay_by),

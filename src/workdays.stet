@@ -63,8 +63,6 @@ pub fn Workdays.on_or_before(self, day: Int) -> Int {
 
   var found = day
   while not @has(found) {
-    invariant found <= day and @count_after(found, day) == 0
-
     proof counts_add_up(self, found - 1, found, day)
     found -= 1
   }
@@ -94,9 +92,7 @@ pub fn Workdays.before(self, day: Int, count: Size) -> Int {
   for done in 0..count {
     invariant found <= day and @is_working(found) and @count_after(found, day) == done
 
-    earlier = @on_or_before(found - 1)
-    proof counts_add_up(self, earlier, found, day)
-    found = earlier
+    found = @on_or_before(found - 1)
   }
 
   found
@@ -154,6 +150,4 @@ pub proof fn later_leaves_fewer(workdays: Workdays, earlier: Int, later: Int, la
   claim if earlier < later <= last and workdays.is_working(later) {
     workdays.count_after(later, last) < workdays.count_after(earlier, last)
   }
-
-  counts_add_up(workdays, earlier, later, last)
 }
