@@ -50,6 +50,11 @@ test "an earlier email in a reply is left out" {
 
 expect parse("\u{feff}Cancel order: \u{feff}rent\u{200b}") == [cancel("rent")]
 
+test "a new order with no notice has the default" {
+  opening = "New order: a\nPayee: b\nAmount: 5\nSchedule: weekly"
+  expect parse("{opening}\nNotice: default") == parse(opening)
+}
+
 fn problem(body: Str) -> Problem? {
   _ = parse(body) catch mistake { return mistake.problem }
   none
