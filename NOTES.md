@@ -50,10 +50,10 @@ None.
   text has a `Message-ID:` line, which suggests an email that was added to the mbox without a
   separator.
 - An mbox whose last line has no line ending is refused, since it may have been cut short.
-- Outside an instruction, a line is refused if it opens with Cancel, Change, Amend, a field's name,
-  words like `Stop order` or `Until 1 June`, or a date like 2027-04-01, unless it goes on with a wrapped
-  sentence. So is a `Label: value` line whose label is close to a heading or a field, or whose value
-  is such a date.
+- Outside an instruction, a line is refused if it opens with Cancel, Change, Amend, a field's name
+  other than Notice, words like `Stop order` or `Until 1 June`, or a date like 2027-04-01, unless it goes
+  on with a wrapped sentence. So is a `Label: value` line whose label is close to a heading or such a
+  field, or whose value is such a date.
 - A heading or a field, with its colon and a value, is refused in the middle of a line, as in
   `PS: Cancel order: gas`. So a name or a payee can't hold one.
 - An earlier email starts at a `From:` line outside an instruction, if that doesn't give a date and
