@@ -20,6 +20,8 @@ None.
 10. Every listed payment is in exactly one reminder. With notice, that's dated on a working day, with
     all the notice that I asked for, and never after the payment is due.
 11. Notice and closed days never change what is due, when, or to whom.
+12. An extra never changes the date, payee or amount of a regular payment.
+13. Saving an email twice never doubles its extra.
 
 ## Other rules
 - Emails apply in the order that they were sent, by their Date headers. Those sent at the same instant
@@ -37,6 +39,13 @@ None.
 - A cancellation applies to the dates as they were moved. So a move across its effective date decides
   whether that month's payment is still due.
 - The reminder for a month that kept its old date through a move says so.
+- An extra that's due after a cancellation's effective date is dropped, whichever was sent first, and
+  isn't refused (rule 3).
+- On one due date, the regular payment comes first, and then the extras in the order that they were
+  sent. They share a reminder (rule 2). Two extras with the same amount and date are two payments.
+- A change that only gives an extra is still the order's latest instruction. So from its effective date
+  on, the regular reminders name its sender too, and get new Message-IDs.
+- An extra has its own currency, which needn't be the order's. Its `on` is read in any case.
 - With no Effective line, a schedule's `from` date is the effective date if it's after the day sent.
 - The day that an email was sent is the one in its sender's time zone. "Today" is the machine's.
 - An effective date may be in the past.
@@ -51,9 +60,9 @@ None.
   separator.
 - An mbox whose last line has no line ending is refused, since it may have been cut short.
 - Outside an instruction, a line is refused if it opens with Cancel, Change, Amend, a field's name
-  other than Notice, words like `Stop order` or `Until 1 June`, or a date like 2027-04-01, unless it goes
-  on with a wrapped sentence. So is a `Label: value` line whose label is close to a heading or such a
-  field, or whose value is such a date.
+  other than Notice or Extra, words like `Stop order` or `Until 1 June`, or a date like 2027-04-01, unless
+  it goes on with a wrapped sentence. So is a `Label: value` line whose label is close to a heading or
+  such a field, or whose value is such a date.
 - A heading or a field, with its colon and a value, is refused in the middle of a line, as in
   `PS: Cancel order: gas`. So a name or a payee can't hold one.
 - An earlier email starts at a `From:` line outside an instruction, if that doesn't give a date and
@@ -80,6 +89,9 @@ None.
 - Outside an instruction, `Notice:` is refused only if a digit or the word `default` comes next on its
   line, after any sign or marks of emphasis. That holds in the middle of a line, in a name or a payee,
   and in a part that's only HTML. Other labels, such as `Notice period:`, aren't taken for it.
+- Outside an instruction, `Extra:` is refused at the start of a line even with nothing after it. A
+  mistyped one, such as `Extras:`, `Extra payment:` or Extra with no colon, is refused only if an amount
+  and `on` come next. A name or a payee may hold `Extra:`, unless an amount comes next.
 - The weekends in and beside a run of closed days count towards its 60 days. A longer run is refused
   even if it's outside the horizon.
 - A run exits with 2 if a reminder would be dated before the year 0.
