@@ -118,14 +118,19 @@ fn describe(reference: Str, listed: Listed) -> Text {
   payment = listed.payment
   terms = payment.terms
   pay_by_line = if listed.pay_by is some(date) { "Pay it by {in_words(date)}.\n" } else { "" }
+  (note, schedule_line) = if payment.is_extra {
+    ("This is a one-off extra payment.\n", "")
+  } else {
+    (other_day_note(payment), "Schedule: {cadence.describe(terms.schedule.rhythm)}\n")
+  }
+
   """
     A standing order is due on {in_words(payment.date)}.
-    {other_day_note(payment)}{pay_by_line}
+    {note}{pay_by_line}
     Order:    {reference}
     Payee:    {terms.payee}
     Amount:   {terms.amount}
-    Schedule: {cadence.describe(terms.schedule.rhythm)}
-
+    {schedule_line}
     The latest instruction in effect was sent by {terms.source.sender} on {terms.source.sent}.
 
     """

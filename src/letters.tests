@@ -1,4 +1,5 @@
 import ./emails
+import ./extras { Extra }
 import ./helpers { day, money, saved_email }
 import ./instructions
 import ./listings { Policy }
@@ -237,4 +238,60 @@ test "a reminder whose date changes gets a new Message-ID, even if its pay-by da
     policy => headers(written([monthly("rent", 28)], policy: policy), "message-id")[0]
   )
   expect Set.of(ids).size == policies.size
+}
+
+fn rent_with_extra(date: Str) -> Order {
+  var order = monthly("rent", 31)
+  order.add_extra(Extra { amount: money("GBP 200"), date: day(date) })
+  order
+}
+
+test "an extra's reminder has the usual subject, and nothing about the schedule" {
+  file = written([rent_with_extra("2027-02-14")], policy: Policy { notice: 1 })
+  expect holds_only_reminders(file)
+  expect headers(file, "subject")[0] == "Due 2027-02-14: GBP 200.00 to Acme (rent)"
+  expect first_text(file) == """
+    A standing order is due on Sunday 14 February 2027.
+    This is a one-off extra payment.
+    Pay it by Friday 12 February 2027.
+
+    Order:    rent
+    Payee:    Acme
+    Amount:   GBP 200.00
+
+    The latest instruction in effect was sent by ann@example.com on 2027-01-01.
+
+    This reminder is dated Thursday 11 February 2027.
+
+    """
+}
+
+test "an extra on a regular payment's date shares its reminder" {
+  file = written([rent_with_extra("2027-02-28")])
+  expect headers(file, "subject") == [
+    "Due 2027-02-28: GBP 900.00 to Acme (rent) and 1 more",
+    "Due 2027-03-31: GBP 900.00 to Acme (rent)",
+  ]
+
+  expect first_text(file) == """
+    A standing order is due on Sunday 28 February 2027.
+    This month has no day 31, so it falls on the last day.
+
+    Order:    rent
+    Payee:    Acme
+    Amount:   GBP 900.00
+    Schedule: monthly on day 31
+
+    The latest instruction in effect was sent by ann@example.com on 2027-01-01.
+
+    A standing order is due on Sunday 28 February 2027.
+    This is a one-off extra payment.
+
+    Order:    rent
+    Payee:    Acme
+    Amount:   GBP 200.00
+
+    The latest instruction in effect was sent by ann@example.com on 2027-01-01.
+
+    """
 }

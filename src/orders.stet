@@ -2,6 +2,7 @@
 
 import time { Date }
 import ./amount { Amount }
+import ./extras { Extra }
 import ./notice { Notice }
 import ./schedule { Schedule }
 
@@ -16,7 +17,8 @@ pub data Terms {
   source: Source,
 }
 
-pub data Payment { date: Date, terms: Terms }
+// An extra has the terms of its date, but for its own amount.
+pub data Payment { date: Date, terms: Terms, is_extra: Bool = false }
 
 // A term that is none stays as it was.
 pub data Amendment {
@@ -46,7 +48,8 @@ pub type Order {
   pub readonly reference: Text,
   pub readonly start: Date,
   original: Terms,
-  amendments: List<Amendment> = [],  // in the order that they were sent
+  amendments: List<Amendment> = [],       // in the order that they were sent
+  pub readonly extras: List<Extra> = [],  // likewise
   pub readonly cancellations: List<Date> = [],
 }
 
@@ -79,6 +82,8 @@ pub fn Order.amend(edit self, take amendment: Amendment) {
 
   @amendments.push(amendment)
 }
+
+pub fn Order.add_extra(edit self, take extra: Extra) { @extras.push(extra) }
 
 pub fn Order.cancel(edit self, effective: Date) {
   claim @cancellations == old @cancellations + [effective]
@@ -149,7 +154,12 @@ fn Order.lost_dates(self, term: Term) -> List<Date> {
   lost
 }
 
-// Asking about each date once is what keeps an old and a new schedule from both claiming it.
+fn Order.is_live_on(self, date: Date) -> Bool {
+  @start <= date and @cancellations.all(effective => date <= effective)
+}
+
+// The regular payment. Asking about each date once is what keeps an old and a new schedule from
+// both claiming it.
 pub fn Order.payment_on(self, date: Date) -> Payment? {
   // A live order is due just when the schedule in effect says so, and on the terms in effect.
   claim (result is not none)
@@ -158,12 +168,31 @@ pub fn Order.payment_on(self, date: Date) -> Payment? {
       and @terms_on(date).schedule.falls_on(date))
   claim if result is some(payment) { payment.date == date and payment.terms == @terms_on(date) }
 
-  if date < @start or @cancellations.any(effective => effective < date) { return none }
-  if not @schedule_on(date).falls_on(date) { return none }
+  if not @is_live_on(date) or not @schedule_on(date).falls_on(date) { return none }
   Payment { date, terms: @terms_on(date) }
 }
 
+// By due date. On one date, the regular payment comes first, and then the extras as they were sent.
 pub fn Order.payments(self, horizon: Horizon) -> List<Payment> {
+  var due = @regular_payments(horizon)
+  due.append(@extra_payments(horizon))
+  due.sort_by(payment => payment.date)
+  due
+}
+
+fn Order.extra_payments(self, horizon: Horizon) -> List<Payment> {
+  var due = List<Payment>()
+  for extra in @extras {
+    if horizon.first <= extra.date <= horizon.last and @is_live_on(extra.date) {
+      terms = Terms { ..@terms_on(extra.date), amount: extra.amount }
+      due.push(Payment { date: extra.date, terms, is_extra: true })
+    }
+  }
+
+  due
+}
+
+fn Order.regular_payments(self, horizon: Horizon) -> List<Payment> {
   // They're in date order, and no two share a date.
   claim every i in 0..result.size {
     every j in 0..i { result[j].date < result[i].date }

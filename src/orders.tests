@@ -93,3 +93,33 @@ test "a replaced change is listed once, if it's within the horizon and not after
   order.cancel(day("2027-04-01"))
   expect replaced(order, "2027-01-01", "2027-12-31") == "2027-04-01"
 }
+
+fn rent_with(given: [(Str, Str)]) -> Order {
+  var order = rent()
+  for (amount, date) in given {
+    order.add_extra(Extra { amount: money(amount), date: day(date) })
+  }
+
+  order
+}
+
+test "extras go among the regular payments by date, and after one on the same date" {
+  order =
+    rent_with([("3", "2027-02-28"), ("1", "2027-01-05"), ("2", "2027-02-28"), ("3", "2027-02-28")])
+  expect due(order, last: "2027-02-28")
+    == "2027-01-05 1.00, 2027-01-31 900.00, 2027-02-28 900.00, 2027-02-28 3.00, 2027-02-28 2.00, 2027-02-28 3.00"
+  expect due(order, "2027-01-05", "2027-01-05") == "2027-01-05 1.00"
+  expect due(order, "2027-01-06", "2027-02-27") == "2027-01-31 900.00"
+}
+
+test "a cancellation keeps an extra on its own date, and stops a later one" {
+  var order = rent_with([("1", "2027-01-10"), ("2", "2027-01-11")])
+  order.cancel(day("2027-01-10"))
+  expect due(order) == "2027-01-10 1.00"
+}
+
+test "a new amount leaves an extra's alone" {
+  var order = rent_with([("1", "2027-01-10")])
+  order.amend(new_amount("2027-01-02", "950"))
+  expect due(order, last: "2027-01-31") == "2027-01-10 1.00, 2027-01-31 950.00"
+}

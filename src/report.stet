@@ -52,7 +52,7 @@ fn rows_of(listing: Listing, horizon: Horizon, shows_remind: Bool) -> List<List<
       order.reference,
       with_weekday(payment.date),
       "{payment.terms.amount}",
-      payment.terms.payee,
+      if payment.is_extra { "{payment.terms.payee} (extra)" } else { payment.terms.payee },
     ]
     if shows_remind { row.insert(remind_column, with_weekday(listed.remind_on)) }
     rows.push(row)
