@@ -17,13 +17,17 @@ pub type Book { by_key: Map<Text, Order> = Map() }
     }
   }
 
-pub type Conflict = reference_in_use(Text) | unknown_order(Text)
+pub type Conflict =
+  | reference_in_use(Text)
+  | unknown_order(Text)
+  | early_extra(due: Date, earliest: Date)
 
 Conflict is Shown {
   fn text(self) -> Text {
     match self {
       :reference_in_use(reference) => "there is already an order called \"{reference}\""
       :unknown_order(reference) => "no earlier email sets up an order called \"{reference}\""
+      :early_extra(due, earliest) => "the extra on {due} is too early: the change and its order aren't both in effect until {earliest}"
     }
   }
 }
@@ -95,6 +99,12 @@ pub fn Book.apply(edit self, instruction: Instruction, source: Source) {
     }
     :change(changes) => {
       edit order = @by_key.get(key) else fail Conflict.unknown_order(reference)
+      if changes.extra is some(extra) {
+        earliest = max(effective, order.start)
+        if extra.date < earliest { fail Conflict.early_extra(extra.date, earliest) }
+        order.add_extra(extra)
+      }
+
       schedule = changes.cadence.map(cadence => changed_schedule(order, cadence, effective))
       order.amend(Amendment {
         effective,

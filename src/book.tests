@@ -114,3 +114,21 @@ test "a new frequency keeps the day that an order was just moved to" {
   expect due("{insurance}{moved}Change order: insurance\nSchedule: monthly\nEffective: 2027-07-12")
     == "2027-01-31 300.00, 2027-04-30 300.00, 2027-08-05 300.00"
 }
+
+test "an extra may be due on the first day that its change and its order are both in effect" {
+  (terms, earliest, day_before) = each(
+    ("", "2027-01-31", "2027-01-30"),
+    ("Effective: 2026-06-01", "2027-01-31", "2027-01-30"),
+    ("Effective: 2027-03-01", "2027-03-01", "2027-02-28"),
+    ("Schedule: monthly from 2027-06-01", "2027-06-01", "2027-05-31"),
+  )
+  change = "{insurance}Change order: insurance"
+  expect due("{change}\nExtra: 7 on {earliest}\n{terms}").contains("{earliest} 7.00")
+  expect due("{change}\nExtra: 7 on {day_before}\n{terms}") fails :early_extra(_, _)
+}
+
+test "an extra that's due before its email was sent needs an Effective line" {
+  change = "{insurance.replace("2027", "2026")}Change order: insurance\nExtra: 7 on 2027-01-03"
+  expect due(change) fails :early_extra(_, _)
+  expect due("{change}\nEffective: 2027-01-03").contains("2027-01-03 7.00")
+}

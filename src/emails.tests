@@ -96,6 +96,7 @@ fn check_year(year: time.Year) {
   for instruction in [
     "Cancel order: a\nEffective: {written}",
     "Change order: a\nAmount: 5\nEffective: {written}",
+    "Change order: a\nExtra: 5 on {written}",
     "Change order: a\nSchedule: weekly from {written}",
     "Change order: a\nSchedule: weekly from {written}\nEffective: 2028-01-01",
     "Change order: a\nSchedule: weekly from 2028-01-01\nEffective: {written}",

@@ -11,6 +11,7 @@ import time { Date }
 import unicode
 import ./amount { Amount }
 import ./cadence { Cadence }
+import ./extras { Extra }
 import ./lookalikes
 import ./notice { Notice }
 import ./replies
@@ -29,6 +30,7 @@ pub data Changes {
   amount: Amount? = none,
   cadence: Cadence? = none,
   notice: Notice? = none,
+  extra: Extra? = none,
 }
 
 // `line` is the line of the email that it's about, and `below` is a later one that it casts doubt
@@ -44,8 +46,8 @@ Mistake is Shown {
 
 pub table Problem   | message: Str {
   unknown_heading   | "this looks like an instruction, which must begin with New order:, Change order: or Cancel order:"
-  unknown_field     | "expected Payee, Amount, Schedule, Notice, Effective or a blank line"
-  stray_field       | "this looks like a Payee, Amount, Schedule, Notice or Effective line, which must follow a New order, Change order or Cancel order line with no blank line between"
+  unknown_field     | "expected Payee, Amount, Schedule, Notice, Extra, Effective or a blank line"
+  stray_field       | "this looks like a Payee, Amount, Schedule, Notice, Extra or Effective line, which must follow a New order, Change order or Cancel order line with no blank line between"
   stray_from        | "this isn't the header of an earlier email, and a date belongs on an instruction's Effective line"
   unquoted_copy     | "this seems to begin an earlier email with no > marks, so the instruction below it may be an old one"
   repeated_field    | "the instruction already has this field"
@@ -53,9 +55,11 @@ pub table Problem   | message: Str {
   bad_amount        | "expected an amount above zero, such as GBP 1,250.00"
   bad_schedule      | "expected a schedule such as monthly on the 31st, every second Friday or quarterly"
   bad_notice        | "expected a notice of 0 to 30 working days, such as 3 working days, or default"
+  bad_extra         | "expected an amount above zero and a real date, such as GBP 200.00 on 2027-03-15"
   bad_date          | "expected a real date, written as 2027-03-31"
   incomplete_order  | "a new order needs a Payee, an Amount and a Schedule"
-  empty_change      | "a change needs a Payee, an Amount, a Schedule or a Notice"
+  order_with_extra  | "a new order can't have an Extra, which belongs in a change"
+  empty_change      | "a change needs a Payee, an Amount, a Schedule, a Notice or an Extra"
   cancel_with_terms | "a cancellation takes only an Effective date"
 }
 
@@ -65,7 +69,7 @@ pub table Heading | label: Str {
   cancel          | "cancel order"
 }
 
-type Field = payee | amount | schedule | notice | effective
+type Field = payee | amount | schedule | notice | extra | effective
 
 // An instruction whose paragraph is still being read.
 type Draft {
@@ -176,6 +180,7 @@ fn Draft.add(edit self, label: Str, value: Str) {
     :amount => @changes.amount = Amount.parse(value) else fail Problem.bad_amount
     :schedule => @changes.cadence = Cadence.parse(value) else fail Problem.bad_schedule
     :notice => @changes.notice = Notice.parse(value) else fail Problem.bad_notice
+    :extra => @changes.extra = Extra.parse(value) else fail Problem.bad_extra
     :effective => @effective = Date.parse(value) else fail Problem.bad_date
   }
 }
@@ -184,6 +189,7 @@ fn Draft.finish(self) -> Instruction {
   has_terms = @seen.any(field => field is not :effective)
   action: Action = match @heading {
     :open => {
+      if @changes.extra is not none { fail Problem.order_with_extra }
       (some(payee), some(amount), some(cadence)) =
         (@changes.payee, @changes.amount, @changes.cadence) else fail Problem.incomplete_order
       :open(payee, amount, cadence, @changes.notice else :office_default)
@@ -217,10 +223,14 @@ fn Instruction.schedule_start(self) -> Date? {
   }
 }
 
+fn Instruction.extra_date(self) -> Date? {
+  if @action is :change(changes) { changes.extra?.date } else { none }
+}
+
 // A date whose year is so far from the year sent that it must have been mistyped.
 pub fn find_far_date(found: [Instruction], sent: Date) -> Date? {
   for instruction in found {
-    for given in [instruction.effective, instruction.schedule_start()] {
+    for given in [instruction.effective, instruction.schedule_start(), instruction.extra_date()] {
       if given is some(date) and (date.year - sent.year).abs() > max_years_away { return date }
     }
   }
@@ -235,7 +245,7 @@ pub fn find_overridden(found: [Instruction], sent: Date) -> Str? {
   for instruction in found {
     :change(changes) = instruction.action else continue
     effective = instruction.effective_date(sent)
-    for field in changes.fields() {
+    for field in changes.terms() {
       key = (unicode.name_key(instruction.reference), field)
       if last_given.get(key) is some(above) and effective <= above { return instruction.reference }
       last_given[key] = effective
@@ -245,12 +255,13 @@ pub fn find_overridden(found: [Instruction], sent: Date) -> Str? {
   none
 }
 
-fn Changes.fields(self) -> List<Field> {
+// An extra isn't a term, since extras add up and none overrides another.
+fn Changes.terms(self) -> List<Field> {
   Field.all.filter(field => match field {
     :payee => @payee is not none
     :amount => @amount is not none
     :schedule => @cadence is not none
     :notice => @notice is not none
-    :effective => false
+    :extra | :effective => false
   })
 }

@@ -79,6 +79,15 @@ expect problem("Change order: a\nEffective: 2027-03-01") == :empty_change
 expect problem("Cancel order: a\nAmount: 5") == :cancel_with_terms
 expect problem("Cancel order: a\nNotice: default") == :cancel_with_terms
 
+const extra_line = "Extra: 5 on 2027-03-15"
+
+expect problem("Change order: a\nExtra: 5") == :bad_extra
+expect problem("Change order: a\n{extra_line}\nExtra: 6 on 2027-04-15") == :repeated_field
+expect problem("Cancel order: a\n{extra_line}") == :cancel_with_terms
+
+expect problem("New order: a\nPayee: b\nAmount: 5\nSchedule: weekly\n{extra_line}")
+  == :order_with_extra
+
 test "a good instruction doesn't hide a bad paragraph" {
   good = "Change order: paper\nAmount: 5"
   heading = each("Cancel order rent", "Cancel: rent", "Cancel orders: rent")

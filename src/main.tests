@@ -728,3 +728,133 @@ test "a notice outside an instruction stops the run, and a footer doesn't" with 
       == CommandResult { stdout: printed }
   })
 }
+
+fn extra(name: Str, value: Str) -> Text { "Change order: {name}\nExtra: {value}\n\n" }
+
+fn service_charge() -> Text { extra("rent", "GBP 200.00 on 2027-03-15") }
+
+test "an extra has a row among its order's others" with scenarios {
+  printed = """
+    Payments due from 2027-02-01 to 2027-04-30
+
+    Order  Date                  Amount  Payee
+
+    rent   2027-02-28 Sun  GBP 1,250.00  Acme Lettings
+    rent   2027-03-15 Mon    GBP 200.00  Acme Lettings (extra)
+    rent   2027-03-31 Wed  GBP 1,250.00  Acme Lettings
+    rent   2027-04-30 Fri  GBP 1,250.00  Acme Lettings
+
+    """
+  with_tool(() => {
+    expect run_until_may([sent_on(4, rent()), sent_on(5, service_charge())], "2027-02-01")
+      == CommandResult { stdout: printed }
+  })
+}
+
+test "extras add up in any order, go to that day's payee, and are never replaced" with scenarios {
+  saved = [
+    sent_on(4, rent()),
+    sent_on(5, extra("rent", "GBP 75.5 on 2027-04-12") + extra("rent", "GBP 200 on 2027-02-10")),
+    sent_on(
+      6,
+      change("rent", "Payee: Birch Estates\nExtra: GBP 2,000.00 on 2027-04-01", "2027-04-01"),
+    ),
+    sent_on(7, change("rent", "Amount: GBP 1,300.00", "2027-03-01")),
+  ]
+
+  printed = """
+    Payments due from 2027-02-01 to 2027-04-30
+
+    Order  Date                  Amount  Payee
+
+    rent   2027-02-10 Wed    GBP 200.00  Acme Lettings (extra)
+    rent   2027-02-28 Sun  GBP 1,250.00  Acme Lettings
+    rent   2027-03-31 Wed  GBP 1,300.00  Acme Lettings
+    rent   2027-04-01 Thu  GBP 2,000.00  Birch Estates (extra)
+    rent   2027-04-12 Mon     GBP 75.50  Birch Estates (extra)
+    rent   2027-04-30 Fri  GBP 1,300.00  Birch Estates
+
+    """
+  with_tool(() => {
+    expect run_until_may(saved, "2027-02-01") == CommandResult { stdout: printed }
+  })
+}
+
+test "an extra takes the notice of its due date" with scenarios {
+  saved = [
+    sent_on(4, new_order("rent", "Acme Lettings", "1,250.00", "monthly on the 15th")),
+    sent_on(
+      5,
+      extra("rent", "GBP 200.00 on 2027-03-28") + extra("rent", "GBP 40.00 on 2027-03-30"),
+    ),
+    sent_on(6, change("rent", "Notice: 3 working days", "2027-03-20")),
+  ]
+
+  printed = """
+    Payments and reminders from 2027-03-01 to 2027-03-22
+
+    Order  Date            Remind                Amount  Payee
+
+    rent   2027-03-15 Mon  2027-03-12 Fri  GBP 1,250.00  Acme Lettings
+    rent   2027-03-28 Sun  2027-03-22 Mon    GBP 200.00  Acme Lettings (extra)
+
+    """
+  with_tool(() => {
+    write_file("closed", "2027-03-26\n2027-03-29\n")
+    expect run_with("--from 2027-03-01 --until 2027-03-22 --notice 1 --closed closed", saved)
+      == CommandResult { stdout: printed }
+  })
+}
+
+test "an extra counts once, though it's saved twice and quoted" with scenarios {
+  body = "Extra copies are in the post.\n\n"
+    + extra("cover", "GBP 10 on 2027-02-28")
+    + extra("cover", "GBP 20 on 2027-03-01")
+    + extra("cover", "GBP 30 on 2027-03-31")
+    + extra("cover", "GBP 40 on 2027-04-01")
+  rates = new_order("rates", "Council", "80.50", "yearly on the 15th")
+  saved = [
+    sent_on(4, new_order("cover", "Safe & Sound", "900.00", "yearly on the 15th")),
+    sent_on(5, body),
+    sent_on(5, body),
+    sent_on(6, rates + quoted(extra("cover", "GBP 20.00 on 2027-03-01"))),
+  ]
+
+  printed = """
+    Payments due from 2027-03-01 to 2027-03-31
+
+    Order  Date               Amount  Payee
+
+    cover  2027-03-01 Mon  GBP 20.00  Safe & Sound (extra)
+    cover  2027-03-31 Wed  GBP 30.00  Safe & Sound (extra)
+
+    rates  nothing due
+
+    """
+  with_tool(() => {
+    expect run_with("--from 2027-03-01 --until 2027-03-31", saved)
+      == CommandResult { stdout: printed }
+  })
+}
+
+test "a copy of an extra with another date or amount stops the run" with scenarios {
+  with_tool(() => {
+    for value in ["GBP 200.00 on 2027-03-16", "GBP 200.01 on 2027-03-15"] {
+      reply = new_order("paper", "Quire", "80.50", "weekly") + quoted(extra("rent", value))
+      saved = [sent_on(4, rent()), sent_on(5, service_charge()), sent_on(6, reply)]
+      expect is_refused_for(run_until_may(saved, "2027-02-01"), "email 3")
+    }
+  })
+}
+
+test "an extra with no date, or one before its change's, stops the run" with scenarios {
+  with_tool(() => {
+    for body in [
+      extra("rent", "GBP 200.00"),
+      change("rent", "Extra: GBP 200.00 on 2027-03-15", "2027-03-16"),
+    ] {
+      result = run_until_may([sent_on(4, rent()), sent_on(5, body)], "2027-02-01")
+      expect is_refused_for(result, "email 2")
+    }
+  })
+}
