@@ -90,8 +90,8 @@ None.
   line, after any sign or marks of emphasis. That holds in the middle of a line, in a name or a payee,
   and in a part that's only HTML. Other labels, such as `Notice period:`, aren't taken for it.
 - Outside an instruction, `Extra:` is refused at the start of a line even with nothing after it. A
-  mistyped one, such as `Extras:`, `Extra payment:` or Extra with no colon, is refused only if an amount
-  and `on` come next. A name or a payee may hold `Extra:`, unless an amount comes next.
+  mistyped one, such as `Extras:`, `Extra payment:` or Extra with no colon, is refused only if an amount,
+  `on` and a digit come next. A name or a payee may hold `Extra:`, unless an amount comes next.
 - The weekends in and beside a run of closed days count towards its 60 days. A longer run is refused
   even if it's outside the horizon.
 - A run exits with 2 if a reminder would be dated before the year 0.

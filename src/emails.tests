@@ -125,3 +125,8 @@ test "a part that's only HTML is refused for a notice, and not for a footer that
   footer = each("<b>Confidentiality notice:</b> this email is private", "Notice: defaults apply")
   expect parse(plain_beside(footer)).email.instructions.size == 1
 }
+
+test "a part that's only HTML is refused for an extra, and not for a sentence that says extra" {
+  expect parse(plain_beside("<p><b>Extra</b>: 5 on 2027-03-15</p>")) fails :instruction_in_html
+  expect parse(plain_beside("<p>Extra copies are in the post</p>")).email.instructions.size == 1
+}

@@ -12,7 +12,7 @@ pub fn Extra.parse(text: Str) -> Extra? {
 }
 
 // The text before the word "on", and any after it.
-fn cut_at_on(text: Str) -> (Str, Str?) {
+pub fn cut_at_on(text: Str) -> (Str, Str?) {
   at = text.lower_ascii().find_bytes(" on ") else return (text, none)
   (text[..at], text[at + " on ".size..])
 }

@@ -118,6 +118,7 @@ table Line      | text: Str                    | has_meaning: Bool {
   amount        | "Amount: 5"                  | true
   effective     | "Effective: 2027-04-01"      | true
   notice        | "Notice: 3 working days"     | true
+  extra         | "Extra: 5 on 2027-05-01"     | true
   footer        | "Notice: this is private"    | false
   loose_heading | "Cancel order c"             | true
   loose_field   | "Effective date: 2027-05-01" | true
@@ -131,6 +132,7 @@ fn written_out(instruction: Instruction) -> List<Line> {
   if instruction.action is :change(changes) {
     if changes.amount is not none { lines.push(:amount) }
     if changes.notice is not none { lines.push(:notice) }
+    if changes.extra is not none { lines.push(:extra) }
   }
 
   if instruction.effective is not none { lines.push(:effective) }
@@ -188,6 +190,7 @@ test "a heading or a field is never passed over, whatever is before it on its li
     "amount: 6",
     "Payee:B",
     "notice: 3 days",
+    "Extra: GBP 5 on 2027-05-01",
   )
   line = "{before}{each(" ", "\t", "\r", "\u{2028}")}{part}"
   rest = if before.starts_with("New") { "Payee: p\nAmount: 1\nSchedule: weekly" } else { "" }
@@ -210,11 +213,21 @@ test "no invisible character hides a heading or a field" {
     mark = Char.of(u32(number)) else continue
     if not unicode.is_default_ignorable(mark) { continue }
 
-    for line in ["Can~cel or~der: b", "Ef~fec~tive: 1 June", "No~tice: ~3 working days"] {
+    for line in [
+      "Can~cel or~der: b",
+      "Ef~fec~tive: 1 June",
+      "No~tice: ~3 working days",
+      "Ex~tra: 5",
+    ] {
       hidden = line.replace("~", "{mark}")
       expect mentions_instruction(hidden)
       found = parse("Cancel order: a\n\n{hidden}") catch _ { continue }
       expect found == [cancel("a"), cancel("b")]
     }
   }
+}
+
+test "a name may hold the word Extra and a colon, if no amount comes next" {
+  expect problem("Change order: Tesco Extra: fuel\nPayee: Tesco Extra: Store 12") is none
+  expect problem("Change order: a\nPayee: Tesco Extra: GBP 200") == :bad_name
 }

@@ -3,6 +3,8 @@
 
 import time { Date }
 import unicode
+import ./amount { Amount }
+import ./extras
 
 pub type Lookalike = heading | field
 
@@ -31,13 +33,15 @@ pub fn classify(line: Str, previous: Str) -> Lookalike? {
   }
 
   if find_label(line) is some(kind) { return kind }
+  if has_extra_label(line) { return :field }
 
   // Any word may land at the start of a line in the middle of a sentence.
   is_wrapped = is_unfinished(previous) and line.get(0) is some('a'..='z')
   if is_wrapped { none } else { by_opening(line) }
 }
 
-// A heading or a field, with its colon and a value, anywhere in the text.
+// A heading or a field, with its colon and a value, anywhere in the text. A name may be like
+// "Tesco Extra: fuel", so that word only counts before an amount.
 pub fn find_label(text: Str) -> Lookalike? {
   pieces = text.split(':').list()
   for at in 1..pieces.size {
@@ -46,11 +50,35 @@ pub fn find_label(text: Str) -> Lookalike? {
       [.., "new" | "change" | "cancel", "order"] => return :heading
       [.., word] if field_words.has(word) => return :field
       [.., "notice"] if starts_like_notice(pieces[at]) => return :field
+      [.., "extra"] if starts_with_amount(pieces[at]) => return :field
       else => {}
     }
   }
 
   none
+}
+
+// "Extra:" at the start of the line, or further on with any value.
+fn has_extra_label(line: Str) -> Bool {
+  pieces = line.split(':').list()
+  for at in 1..pieces.size {
+    words = words_of(pieces[at - 1])
+    if words is [.., "extra"] and (words.size == 1 or not pieces[at].is_blank()) { return true }
+  }
+
+  false
+}
+
+// Extra is an everyday word, so a slip in its label only counts before a value like "5 on 1 June".
+fn is_mistyped_extra(label: [Text], value: Str) -> Bool {
+  label.any(word => is_near(word, "extra"))
+    and starts_with_amount(value)
+    and extras.cut_at_on(value).1 is some(date)
+    and is_number(date)
+}
+
+fn starts_with_amount(value: Str) -> Bool {
+  Amount.parse(extras.cut_at_on(visible(value)).0.trim_chars(marks_before_value)) is not none
 }
 
 pub fn has_notice_field(text: Str) -> Bool {
@@ -79,12 +107,19 @@ fn by_label(label: Str, value: Str) -> Lookalike? {
   if words.size > max_label_words { return none }
 
   names_field = words.any(word => field_words.any(field => is_near(word, field)))
-  if names_field or starts_with_date(value) { :field } else { none }
+  if names_field or starts_with_date(value) or is_mistyped_extra(words, value) {
+    :field
+  } else {
+    none
+  }
 }
 
 // Such as "Cancel rent", "Cancle order rent", "Effective 1 April" or "Until 1 June".
 fn by_opening(line: Str) -> Lookalike? {
   if starts_with_date(line) { return :field }
+
+  (opening, rest) = line.trim_chars(marks_before_value).cut(' ')
+  if rest is some(value) and is_mistyped_extra(words_of(opening), value) { return :field }
 
   // This leaves out the number of an item in a list.
   all_words = words_of(line)

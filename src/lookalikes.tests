@@ -48,6 +48,16 @@ test "a field that's written wrongly is noticed" {
     "NOTICE :45",
     "*Notice:* -1 days",
     "- Notice: Default.",
+    "Extra: GBP 200.00 on 2027-03-15",
+    "Extra: the service charge",
+    "EXTRA :",
+    "*Extra:* 200",
+    "PS: one more extra: the service charge",
+    "Extras: GBP 200 on 2027-03-15",
+    "Exrta: £200 on 15 March",
+    "Extra payment: GBP 200 on 2027-03-15",
+    "Extra GBP 200 on 2027-03-15",
+    "- Extra - GBP 200 on 2027-03-15",
   )
   expect classify(line, each("", "Hello,")) == :field
 }
@@ -72,6 +82,12 @@ test "greetings, signatures and other prose are let through" {
     "Notice is hereby given",
     "Notice period: 30 days",
     "Note: 3 invoices are attached",
+    "Extra copies are in the post",
+    "Extra copies were sent on 2027-01-03",
+    "Extra copies: 3",
+    "Extras: none this month",
+    "Extra £20 on top is fine by us",
+    "Here is the extra:",
     "To whom it may concern",
     "Cancer Research",
     "Stop by any time.",

@@ -858,3 +858,11 @@ test "an extra with no date, or one before its change's, stops the run" with sce
     }
   })
 }
+
+test "an extra outside an instruction stops the run" with scenarios {
+  stray = "Change order: rent\nAmount: GBP 1,300.00\n\nExtra: GBP 200.00 on 2027-03-15"
+  with_tool(() => {
+    result = run_until_may([sent_on(4, rent()), sent_on(5, stray)], "2027-02-01")
+    expect is_refused_for(result, "email 2")
+  })
+}
