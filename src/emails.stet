@@ -11,6 +11,21 @@ import ./orders { Source }
 
 pub data Email { source: Source, sent_at: Moment, instructions: List<Instruction> }
 
+// Two saved emails count as one if these are equal.
+pub data Identity { sender: Text, sent: Date?, sent_at: Moment, instructions: List<Instruction> }
+
+// A mail program may rewrite the Date header in another zone, where it's another day. That mustn't
+// double an extra.
+pub fn Email.identity(self) -> Identity {
+  has_extra = @instructions.any(instruction => instruction.extra_date() is not none)
+  Identity {
+    sender: @source.sender,
+    sent: if has_extra { none } else { @source.sent },
+    sent_at: @sent_at,
+    instructions: @instructions,
+  }
+}
+
 // Copies aren't part of the Email, since they don't make it a different one.
 pub data Reading { email: Email, copies: List<Copied> }
 

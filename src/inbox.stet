@@ -5,7 +5,7 @@ import unicode
 import extra/mbox
 import ./book { Book }
 import ./copies { Copied }
-import ./emails { Email }
+import ./emails { Email, Identity }
 import ./instructions { Instruction }
 import ./marks
 import ./orders { Source }
@@ -27,16 +27,16 @@ type Entry { label: Label, email: Email }
 pub type Inbox {
   count: Int = 0,
   entries: List<Entry> = [],
-  seen: Set<Email> = Set(),
+  seen: Set<Identity> = Set(),
   carried: List<(Label, Copied)> = [],
   complaints: List<Complaint> = [],
 }
-  claim every email in @seen { @entries.any(entry => entry.email == email) }
-  claim every entry in @entries { @seen.has(entry.email) }
+  claim every identity in @seen { @entries.any(entry => entry.email.identity() == identity) }
+  claim every entry in @entries { @seen.has(entry.email.identity()) }
 
   // No email is kept twice, however often it was saved.
   claim every i in 0..@entries.size {
-    every j in 0..i { @entries[j].email != @entries[i].email }
+    every j in 0..i { @entries[j].email.identity() != @entries[i].email.identity() }
   }
 
 pub fn Inbox.new() -> Inbox { Inbox {} }
@@ -49,7 +49,8 @@ pub fn Inbox.add(edit self, message: mbox.Message) {
 fn Inbox.add_email(edit self, bytes: [u8]) {
   // An email is either kept or complained of, and none that came before it is forgotten.
   claim if emails.parse(bytes) returns reading {
-    @entries.any(entry => entry.email == reading.email) and @complaints == old @complaints
+    @entries.any(entry => entry.email.identity() == reading.email.identity())
+      and @complaints == old @complaints
   }
 
   // The same goes for the copies that it carries, even if it counts as an email that's kept
@@ -74,8 +75,9 @@ fn Inbox.add_email(edit self, bytes: [u8]) {
 
   // An email that was saved twice counts once.
   email = reading.email
-  if @seen.has(email) { return }
-  @seen.add(email)
+  identity = email.identity()
+  if @seen.has(identity) { return }
+  @seen.add(identity)
   @entries.push(Entry { label, email })
 }
 

@@ -223,3 +223,15 @@ test "an email is left out just when one whole label discards it" (labels: Gmail
   expect march_rent(rent() + new_amount("2 Jan 2027 09:00 +0000", "910", headers))
     == if labels.any(label => label.discards) { "900.00" } else { "910.00" }
 }
+
+fn extra_count(first_sent: Str, second_sent: Str) -> Int {
+  body = "Change order: rent\nExtra: 200 on 2027-03-15"
+  file = rent() + saved_email(first_sent, body) + saved_email(second_sent, body, "Status: RO\n")
+  book_of(file).orders()[0].extras.size
+}
+
+test "an extra that's saved twice counts once, even if its Date is rewritten in another zone" {
+  sent = "4 Jan 2027 23:30 -0500"
+  expect extra_count(sent, each(sent, "4 Jan 2027 20:30 -0800", "5 Jan 2027 04:30 +0000")) == 1
+  expect extra_count(sent, "4 Jan 2027 23:31 -0500") == 2
+}

@@ -223,7 +223,7 @@ fn Instruction.schedule_start(self) -> Date? {
   }
 }
 
-fn Instruction.extra_date(self) -> Date? {
+pub fn Instruction.extra_date(self) -> Date? {
   if @action is :change(changes) { changes.extra?.date } else { none }
 }
 
