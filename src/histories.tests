@@ -49,17 +49,22 @@ type Closures = List<Closure> where it.size <= 3
 data Office { notice: Days?, closures: Closures }
 
 // `page` is the due date's, and `remind` may be before the first page.
-data Due { page: Int, entry: Entry, pay_by: Int?, remind: Int }
+data Due { page: Int, entry: Entry, pay_by: Int?, remind: Int, is_extra: Bool = false }
+
+type Delay = Int where 0 <= it <= 30
+
+// It's due `days_later` than the first day that it may be.
+data Extra { pounds: Pounds, days_later: Delay }
 
 // A change with no payee, schedule or notice gives an amount, so that it's never empty.
 type Edit =
-  | change(Payee?, Pounds?, Wording?, Notice?)
+  | change(Payee?, Pounds?, Wording?, Notice?, Extra?)
+  | give_extra(Extra)
   | restate(Pounds)
   | give_notice(Notice)
   | move(Weekday, time.Day)
   | cancel
 
-type Delay = Int where 0 <= it <= 30
 data Step { days_later: Delay, name: Name, is_shouted: Bool, effective: Page?, change: Edit }
 type Steps = List<Step> where it.size <= 10
 
@@ -78,6 +83,7 @@ data Calendar {
   plans: List<Plan>,
   pages: List<Entry>,
   pencilled: List<Pencilled> = [],
+  extras: List<(Int, Pounds)> = [],  // each with its page
 }
 
 fn date_of(page: Int) -> Date { day("2027-12-01").plus_days(page) else panic("in range") }
@@ -173,8 +179,9 @@ fn Calendar.record(edit self, step: Step, sent: Int) -> Text {
   name = if step.is_shouted { step.name.name.upper_ascii() } else { "{step.name}" }
   heading = "order: {name}\n{effective_line(step.effective)}"
   (payee, pounds, wording, notice): (Payee?, Pounds?, Wording?, Notice?) = match step.change {
-    :change(none, none, none, none) => (none, 1, none, none)
-    :change(payee, pounds, wording, notice) => (payee, pounds, wording, notice)
+    :change(none, none, none, none, _) => (none, 1, none, none)
+    :change(payee, pounds, wording, notice, _) => (payee, pounds, wording, notice)
+    :give_extra(_) => (none, none, none, none)
     :give_notice(notice) => (none, none, none, notice)
     :restate(pounds) => {
       frequency = @plans[@plan_on(step.effective else sent)].frequency
@@ -200,6 +207,12 @@ fn Calendar.record(edit self, step: Step, sent: Int) -> Text {
     plan = @choose_plan(given, effective)
   }
 
+  if step.change is :change(_, _, _, _, some(extra)) | :give_extra(extra) {
+    page = max(effective, @start) + extra.days_later
+    text.add("Extra: {extra.pounds} on {date_of(page)}\n")
+    @extras.push((page, extra.pounds))
+  }
+
   if payee is not none { @pencil_in(effective, :payee) }
   if pounds is not none { @pencil_in(effective, :pounds) }
   if wording is not none { @pencil_in(effective, :plan) }
@@ -218,10 +231,19 @@ fn Calendar.record(edit self, step: Step, sent: Int) -> Text {
   text
 }
 
-fn Calendar.due_on(self, page: Int) -> Entry? {
-  entry = @pages[page]
+fn Calendar.due_on(self, page: Int, office: Office) -> List<Due> {
   is_live = @start <= page <= (@last else page)
-  if is_live and @plans[entry.plan].due_pages.has(page) { entry } else { none }
+  if not is_live { return [] }
+
+  entry = @pages[page]
+  var dues = List<Due>()
+  if @plans[entry.plan].due_pages.has(page) { dues.push(office.due(page, entry)) }
+  for (extra_page, pounds) in @extras {
+    if extra_page != page { continue }
+    dues.push(Due { ..office.due(page, Entry { ..entry, pounds }), is_extra: true })
+  }
+
+  dues
 }
 
 fn Office.is_open(self, page: Int) -> Bool {
@@ -245,8 +267,7 @@ fn Office.due(self, page: Int, entry: Entry) -> Due {
 fn Calendar.listed(self, office: Office, first: Int, last: Int) -> List<Due> {
   var listed = List<Due>()
   for page in first..page_count {
-    due = office.due(page, @due_on(page) else continue)
-    if due.remind <= last { listed.push(due) }
+    listed.append(@due_on(page, office).filter(due => due.remind <= last))
   }
 
   listed
@@ -290,7 +311,8 @@ fn expected_rows(calendars: [Calendar], listed: [List<Due>], first: Int, last: I
     earlier_rows = rows.size
     for due in listed[Int(name)] {
       remind = if has_notice { " {with_weekday(due.remind)}" } else { "" }
-      rows.push("{name} {with_weekday(due.page)}{remind} {due.entry.pounds}.00 {due.entry.payee}")
+      payee = "{due.entry.payee}{if due.is_extra { " (extra)" } else { "" }}"
+      rows.push("{name} {with_weekday(due.page)}{remind} {due.entry.pounds}.00 {payee}")
     }
 
     if calendar.last is some(page) and page <= last {
@@ -334,10 +356,13 @@ fn expected_letters(listed: [List<Due>]) -> List<Text> {
 }
 
 // These words lead up to the facts of a payment, in this order.
-const lead_ins: List<Text> = ["due on ", "Pay it by ", "Payee:", "Amount:", "@example.com on "]
+const lead_ins: List<Text> = [
+  "due on ", "This is a ", "Pay it by ", "Payee:", "Amount:", "@example.com on ",
+]
 
 fn facts_of(due: Due) -> List<Text> {
   var facts: List<Text> = [in_words(due.page)]
+  if due.is_extra { facts.push("one-off extra payment.") }
   if due.pay_by is some(page) { facts.push(in_words(page)) }
   facts + ["{due.entry.payee}", "{due.entry.pounds}.00", "{date_of(due.entry.instructed)}."]
 }
