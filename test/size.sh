@@ -55,3 +55,27 @@ start=$(date +%s)
 [ "$(grep -c '^A standing order is due' out)" = 177000 ]
 [ "$(grep -c '^From ' out)" = 96000 ]
 echo "177,000 payments with the longest notice took $(( $(date +%s) - start )) s"
+
+# Each order has 20 extras, out of date order and every other one on a regular payment's date, and
+# the whole mbox is saved twice.
+awk 'function email(minute, body) {
+  printf "From a@b.example Mon Jan  4 09:00:00 2027\nFrom: a@b.example\n"
+  printf "Date: 4 Jan 2027 09:%02d +0000\n\n%s\n\n", minute, body
+}
+BEGIN {
+  for (n = 0; n < 1000; n++) {
+    email(0, "New order: o" n "\nPayee: p\nAmount: 1\nSchedule: monthly on the 31st")
+    for (k = 0; k < 20; k++) {
+      email(k + 1, "Change order: o" n "\nExtra: 5 on " (2036 - k % 10) "-03-" (30 + k % 2))
+    }
+  }
+}' > once
+cat once once > in
+
+start=$(date +%s)
+"$PROGRAM" in --out out --from 2027-01-01 --until 2036-12-31 > table
+[ "$(grep -c '^o' table)" = 140000 ]
+[ "$(grep -c ' (extra)$' table)" = 20000 ]
+[ "$(grep -c '^This is a one-off extra payment\.$' out)" = 20000 ]
+[ "$(grep -c '^From ' out)" = 125000 ]
+echo "20,000 extras took $(( $(date +%s) - start )) s"
