@@ -3,6 +3,7 @@
 import time { Date }
 import unicode
 import ./cadence { Cadence }
+import ./extras { Extra }
 import ./instructions { Changes, Instruction }
 import ./orders { Amendment, Order, Payment, Source, Terms }
 import ./schedule { Schedule, is_same_month }
@@ -62,8 +63,14 @@ pub fn Book.apply(edit self, instruction: Instruction, source: Source) {
   spec name = unicode.name_key(instruction.reference)
   spec day = takes_effect(instruction, source.sent)
 
-  // A new order needs a free name, and anything else needs an order. Nothing else is refused.
-  claim fails == ((instruction.action is :open(_, _, _, _)) == (old @by_key).has(name))
+  // A new order needs a free name, and anything else needs an order. An extra can't come before its
+  // change or its order takes effect. Nothing else is refused.
+  claim fails
+    == ((instruction.action is :open(_, _, _, _)) == (old @by_key).has(name)
+      or (instruction.action is :change(changes)
+        and changes.extra is some(extra)
+        and (old @by_key).get(name) is some(was)
+        and (extra.date < day or extra.date < was.start)))
   claim if fails { identical(self, old self) }
 
   // The other orders are left alone.
@@ -142,20 +149,24 @@ pub spec fn takes_effect(instruction: Instruction, sent: Date) -> Date {
 }
 
 spec fn is_opened(order: Order, effective: Date, terms: Terms) -> Bool {
-  order.start == effective and order.cancellations.is_empty() and every date: Date {
-    order.payment_on(date)
-      == if date >= effective and terms.schedule.falls_on(date) {
-        Payment { date, terms }
-      } else {
-        none
-      }
-  }
+  order.start == effective
+    and order.cancellations.is_empty()
+    and order.extras.is_empty()
+    and every date: Date {
+      order.payment_on(date)
+        == if date >= effective and terms.schedule.falls_on(date) {
+          Payment { date, terms }
+        } else {
+          none
+        }
+    }
 }
 
 spec fn is_cancelled(was: Order, now: Order, effective: Date) -> Bool {
   now.reference == was.reference
     and now.start == was.start
     and now.cancellations == was.cancellations + [effective]
+    and now.extras == was.extras
     and every date: Date {
       now.terms_on(date) == was.terms_on(date)
         and now.payment_on(date) == if date > effective { none } else { was.payment_on(date) }
@@ -172,6 +183,11 @@ spec fn is_changed(
   now.reference == was.reference
     and now.start == was.start
     and now.cancellations == was.cancellations
+    and (if changes.extra is some(extra) {
+      now.extras == was.extras + [extra] and extra.date >= effective and extra.date >= was.start
+    } else {
+      now.extras == was.extras
+    })
     and every date: Date {
       if date < effective {
         now.terms_on(date) == was.terms_on(date) and now.payment_on(date) == was.payment_on(date)
@@ -204,6 +220,53 @@ spec fn schedule_after(was: Order, cadence: Cadence, effective: Date) -> Schedul
   }
 
   cadence.schedule(first_day)
+}
+
+// Whatever a change gives, no payment of either kind is added, removed or altered before its date.
+pub proof fn change_leaves_earlier_payments(
+  was: Order,
+  now: Order,
+  effective: Date,
+  changes: Changes,
+  source: Source,
+  payment: Payment,
+) {
+  require is_changed(was, now, effective, changes, source), payment.date < effective
+
+  claim now.times_due(payment) == was.times_due(payment)
+}
+
+// With or without its extra, a change gives the same regular payments.
+pub proof fn extra_leaves_regular_payments(
+  was: Order,
+  with_extra: Order,
+  without: Order,
+  effective: Date,
+  changes: Changes,
+  source: Source,
+  date: Date,
+) {
+  require is_changed(was, with_extra, effective, changes, source)
+  require is_changed(was, without, effective, Changes { ..changes, extra: none }, source)
+
+  claim with_extra.payment_on(date) == without.payment_on(date)
+}
+
+// An extra alone leaves each regular payment with its date, payee and amount.
+pub proof fn lone_extra_moves_nothing(
+  was: Order,
+  now: Order,
+  effective: Date,
+  extra: Extra,
+  source: Source,
+  date: Date,
+) {
+  require is_changed(was, now, effective, Changes { extra }, source)
+
+  claim (now.payment_on(date) is none) == (was.payment_on(date) is none)
+  claim if now.payment_on(date) is some(later) and was.payment_on(date) is some(earlier) {
+    later.terms.payee == earlier.terms.payee and later.terms.amount == earlier.terms.amount
+  }
 }
 
 // Moving the day neither takes away a month's payment nor gives it one. That leaves out a month

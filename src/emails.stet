@@ -26,6 +26,20 @@ pub fn Email.identity(self) -> Identity {
   }
 }
 
+// Emails that differ in what they ask, who asked or when are never taken for one. If they agree in
+// those and give an extra, they always are.
+pub proof fn counts_as_one(a: Email, b: Email) {
+  spec gives_extra = any each in a.instructions {
+    each.action is :change(changes) and changes.extra is not none
+  }
+
+  claim (a.identity() == b.identity())
+    == (a.instructions == b.instructions
+      and a.source.sender == b.source.sender
+      and a.sent_at == b.sent_at
+      and (gives_extra or a.source.sent == b.source.sent))
+}
+
 // Copies aren't part of the Email, since they don't make it a different one.
 pub data Reading { email: Email, copies: List<Copied> }
 

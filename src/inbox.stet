@@ -1,6 +1,5 @@
 // Turns the emails of an mbox into a book of orders.
 
-import time { Date }
 import unicode
 import extra/mbox
 import ./book { Book }
@@ -8,7 +7,7 @@ import ./copies { Copied }
 import ./emails { Email, Identity }
 import ./instructions { Instruction }
 import ./marks
-import ./orders { Source }
+import ./orders { Payment, Source }
 
 // Where to find an email in a mail program. `number` counts from 1, and leaves out deleted emails.
 pub data Label { number: Int, subject: Text }
@@ -102,10 +101,10 @@ pub fn Inbox.book(self) -> Book {
   claim if succeeds {
     every entry in @entries {
       every instruction in entry.email.instructions {
-        result.order_called(instruction.reference) is some(order) and every date: Date {
+        result.order_called(instruction.reference) is some(order) and every payment: Payment {
           if instruction.action is :cancel
-              and date > (instruction.effective else entry.email.source.sent) {
-            order.payment_on(date) is none
+              and payment.date > (instruction.effective else entry.email.source.sent) {
+            order.times_due(payment) == 0
           }
         }
       }

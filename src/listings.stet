@@ -28,31 +28,36 @@ pub fn Listing.new(order: Order, horizon: Horizon, policy: Policy) -> Listing {
   // Each is a payment that's due anyway, on the same terms, and has the dates that it should.
   claim if succeeds {
     every listed in result.payments {
-      order.payment_on(listed.payment.date) == listed.payment
+      order.times_due(listed.payment) > 0
         and policy.has_right_dates(listed)
         and horizon.first <= listed.payment.date
         and listed.remind_on <= horizon.last
     }
   }
 
-  // None is there twice.
+  // They're by due date, and none is there more often than it's due.
   claim if succeeds {
     every i in 0..result.payments.size {
       every j in 0..i {
-        result.payments[j].payment.date < result.payments[i].payment.date
+        result.payments[j].payment.date <= result.payments[i].payment.date
       }
+    }
+  }
+
+  claim if succeeds {
+    every payment: Payment {
+      times_listed(result.payments, payment) <= order.times_due(payment)
     }
   }
 
   // None is missed, however far beyond the horizon it's due.
   claim if succeeds {
-    every due: Date {
+    every payment: Payment {
       every remind_on: Date {
-        if order.payment_on(due) is some(payment)
-            and policy.reminds_on(payment, remind_on)
-            and horizon.first <= due
+        if policy.reminds_on(payment, remind_on)
+            and horizon.first <= payment.date
             and remind_on <= horizon.last {
-          any listed in result.payments { listed.payment == payment }
+          times_listed(result.payments, payment) == order.times_due(payment)
         }
       }
     }
@@ -60,9 +65,9 @@ pub fn Listing.new(order: Order, horizon: Horizon, policy: Policy) -> Listing {
 
   // Whatever the notice and the closed days, nothing that's due within the horizon drops out.
   claim if succeeds {
-    every due: Date {
-      if horizon.first <= due <= horizon.last and order.payment_on(due) is some(payment) {
-        any listed in result.payments { listed.payment == payment }
+    every payment: Payment {
+      if horizon.first <= payment.date <= horizon.last {
+        times_listed(result.payments, payment) == order.times_due(payment)
       }
     }
   }
@@ -80,9 +85,9 @@ pub fn Listing.new(order: Order, horizon: Horizon, policy: Policy) -> Listing {
 
   // It only fails for a payment that no date in the calendar could remind in time.
   claim if fails {
-    any due: Date {
-      horizon.first <= due
-        and order.payment_on(due) is some(payment)
+    any payment: Payment {
+      horizon.first <= payment.date
+        and order.times_due(payment) > 0
         and every date: Date { not policy.reminds_on(payment, date) }
     }
   }
@@ -91,36 +96,38 @@ pub fn Listing.new(order: Order, horizon: Horizon, policy: Policy) -> Listing {
   reach = policy.workdays.after(horizon.last.day_number(), notice.max_days + 1)
   last = Date.from_day_number(min(reach, last_date.day_number()))
 
-  prove every due: Date {
+  prove every payment: Payment {
     every remind_on: Date {
-      if order.payment_on(due) is some(payment)
-          and policy.reminds_on(payment, remind_on)
-          and remind_on <= horizon.last {
-        due <= last
+      if policy.reminds_on(payment, remind_on) and remind_on <= horizon.last {
+        payment.date <= last
       }
     }
   } by {
-    due_within_reach(policy, order, horizon.last, reach, due, remind_on)
+    due_within_reach(policy, horizon.last, reach, payment, remind_on)
   }
 
   candidates = order.payments(Horizon { first: horizon.first, last })
   var payments = List<Frozen<Listed>>()
   for done, payment in candidates {
     invariant every listed in payments {
-      every later in candidates[done..] { listed.payment.date < later.date }
+      every later in candidates[done..] { listed.payment.date <= later.date }
     }
 
-    invariant every earlier in candidates[..done] {
+    invariant every other: Payment {
+      times_listed(payments, other) <= candidates[..done].count(each => each == other)
+    }
+
+    invariant every other: Payment {
       every remind_on: Date {
-        if policy.reminds_on(earlier, remind_on) and remind_on <= horizon.last {
-          any listed in payments { listed.payment == earlier }
+        if policy.reminds_on(other, remind_on) and remind_on <= horizon.last {
+          times_listed(payments, other) == candidates[..done].count(each => each == other)
         }
       }
     }
 
-    invariant every earlier in candidates[..done] {
-      if earlier.date <= horizon.last {
-        any listed in payments { listed.payment == earlier }
+    invariant every other: Payment {
+      if other.date <= horizon.last {
+        times_listed(payments, other) == candidates[..done].count(each => each == other)
       }
     }
 
@@ -189,23 +196,24 @@ spec fn Policy.has_right_dates(self, listed: Listed) -> Bool {
     and if listed.pay_by is some(pay_by) { @leaves(pay_by, 0, listed.payment.date) }
 }
 
+spec fn times_listed(payments: [Frozen<Listed>], payment: Payment) -> Int {
+  payments.count(listed => listed.payment == payment)
+}
+
 proof fn due_within_reach(
   policy: Policy,
-  order: Order,
   last: Date,
   reach: Int,
-  due: Date,
+  payment: Payment,
   remind_on: Date,
 ) {
+  spec due = time.epoch_day(payment.date)
+
   require time.epoch_day(last) <= reach
   require policy.workdays.count_after(time.epoch_day(last), reach) > notice.max_days
 
-  claim if order.payment_on(due) is some(payment)
-      and policy.reminds_on(payment, remind_on)
-      and remind_on <= last {
-    time.epoch_day(due) <= reach
-  }
+  claim if policy.reminds_on(payment, remind_on) and remind_on <= last { due <= reach }
 
   workdays.counts_add_up(policy.workdays, time.epoch_day(remind_on), time.epoch_day(last), reach)
-  workdays.counts_add_up(policy.workdays, time.epoch_day(remind_on), reach, time.epoch_day(due))
+  workdays.counts_add_up(policy.workdays, time.epoch_day(remind_on), reach, due)
 }

@@ -55,6 +55,7 @@ pub type Order {
 
 pub fn Order.new(reference: Str, start: Date, take terms: Terms) -> Order {
   claim result.reference == reference and result.start == start and result.cancellations.is_empty()
+  claim result.extras.is_empty()
   claim every date: Date { result.terms_on(date) == terms }
 
   Order { reference, start, original: terms }
@@ -77,20 +78,44 @@ pub fn Order.amend(edit self, take amendment: Amendment) {
     }
   }
 
-  // It can't undo a cancellation.
-  claim @cancellations == old @cancellations
+  // It can't undo a cancellation, or replace an extra.
+  claim @cancellations == old @cancellations and @extras == old @extras
 
   @amendments.push(amendment)
 }
 
-pub fn Order.add_extra(edit self, take extra: Extra) { @extras.push(extra) }
+pub fn Order.add_extra(edit self, take extra: Extra) {
+  claim @extras == old @extras + [extra]
+
+  // If the order is live that day, it has one more payment, on that day's terms but for the amount.
+  claim every payment: Payment {
+    @times_due(payment) - (old self).times_due(payment)
+      == if payment.is_extra
+          and payment.date == extra.date
+          and payment.terms == Terms { ..@terms_on(extra.date), amount: extra.amount }
+          and @is_live_on(extra.date) {
+            1
+          } else {
+            0
+          }
+  }
+
+  // No regular payment is added, removed or altered.
+  claim every date: Date { @payment_on(date) == (old self).payment_on(date) }
+
+  @extras.push(extra)
+}
 
 pub fn Order.cancel(edit self, effective: Date) {
-  claim @cancellations == old @cancellations + [effective]
+  claim @cancellations == old @cancellations + [effective] and @extras == old @extras
 
   // It stops every later payment, and touches no other.
   claim every date: Date {
     @payment_on(date) == if date > effective { none } else { (old self).payment_on(date) }
+  }
+
+  claim every payment: Payment {
+    @times_due(payment) == if payment.date > effective { 0 } else { (old self).times_due(payment) }
   }
 
   @cancellations.push(effective)
@@ -166,7 +191,7 @@ pub fn Order.payment_on(self, date: Date) -> Payment? {
     == (@start <= date
       and (every effective in @cancellations { date <= effective })
       and @terms_on(date).schedule.falls_on(date))
-  claim if result is some(payment) { payment.date == date and payment.terms == @terms_on(date) }
+  claim if result is some(payment) { payment == Payment { date, terms: @terms_on(date) } }
 
   if not @is_live_on(date) or not @schedule_on(date).falls_on(date) { return none }
   Payment { date, terms: @terms_on(date) }
@@ -174,6 +199,21 @@ pub fn Order.payment_on(self, date: Date) -> Payment? {
 
 // By due date. On one date, the regular payment comes first, and then the extras as they were sent.
 pub fn Order.payments(self, horizon: Horizon) -> List<Payment> {
+  claim every i in 0..result.size {
+    every j in 0..i { result[j].date <= result[i].date }
+  }
+
+  // None comes after any cancellation.
+  claim every payment in result {
+    every effective in @cancellations { payment.date <= effective }
+  }
+
+  // They're just the ones that are due within the horizon, each as often as it's due.
+  claim every payment: Payment {
+    result.count(each => each == payment)
+      == if horizon.first <= payment.date <= horizon.last { @times_due(payment) } else { 0 }
+  }
+
   var due = @regular_payments(horizon)
   due.append(@extra_payments(horizon))
   due.sort_by(payment => payment.date)
@@ -181,8 +221,26 @@ pub fn Order.payments(self, horizon: Horizon) -> List<Payment> {
 }
 
 fn Order.extra_payments(self, horizon: Horizon) -> List<Payment> {
+  claim every payment: Payment {
+    result.count(each => each == payment)
+      == if payment.is_extra and horizon.first <= payment.date <= horizon.last {
+        @times_due(payment)
+      } else {
+        0
+      }
+  }
+
   var due = List<Payment>()
-  for extra in @extras {
+  for done, extra in @extras {
+    invariant every payment: Payment {
+      due.count(each => each == payment)
+        == if @allows_extra(payment) and horizon.first <= payment.date <= horizon.last {
+          times_asked(@extras[..done], payment)
+        } else {
+          0
+        }
+    }
+
     if horizon.first <= extra.date <= horizon.last and @is_live_on(extra.date) {
       terms = Terms { ..@terms_on(extra.date), amount: extra.amount }
       due.push(Payment { date: extra.date, terms, is_extra: true })
@@ -196,11 +254,6 @@ fn Order.regular_payments(self, horizon: Horizon) -> List<Payment> {
   // They're in date order, and no two share a date.
   claim every i in 0..result.size {
     every j in 0..i { result[j].date < result[i].date }
-  }
-
-  // None comes after any cancellation.
-  claim every payment in result {
-    every effective in @cancellations { payment.date <= effective }
   }
 
   // They're just the ones that are due within the horizon.
@@ -232,4 +285,24 @@ fn Order.regular_payments(self, horizon: Horizon) -> List<Payment> {
   }
 
   due
+}
+
+// What follows says what an order owes, for the claims.
+
+// Two extras may be just alike, and then both are due.
+pub spec fn Order.times_due(self, payment: Payment) -> Int {
+  if @payment_on(payment.date) == payment { return 1 }
+  if @allows_extra(payment) { times_asked(@extras, payment) } else { 0 }
+}
+
+// An extra is due while its order is live, and has that day's terms but for the amount.
+spec fn Order.allows_extra(self, payment: Payment) -> Bool {
+  payment.is_extra
+    and @start <= payment.date
+    and (every effective in @cancellations { payment.date <= effective })
+    and payment.terms == Terms { ..@terms_on(payment.date), amount: payment.terms.amount }
+}
+
+spec fn times_asked(asked: [Extra], payment: Payment) -> Int {
+  asked.count(extra => extra.date == payment.date and extra.amount == payment.terms.amount)
 }
