@@ -215,5 +215,7 @@ proof fn due_within_reach(
   claim if policy.reminds_on(payment, remind_on) and remind_on <= last { due <= reach }
 
   workdays.counts_add_up(policy.workdays, time.epoch_day(remind_on), time.epoch_day(last), reach)
+
+  // So a due date beyond `reach` would leave more working days than any notice asks for.
   workdays.counts_add_up(policy.workdays, time.epoch_day(remind_on), reach, due)
 }
