@@ -77,6 +77,8 @@ None.
   heading or a change in the number of `>` marks. Its fields are compared by value, so `1,250` matches
   `1250.00`, but a missing Effective line matches only a missing one. A copy that would be refused as
   an instruction matches none, and a deleted email gives none.
+- A copy of an extra counts as corrected, like any other, if its email has its own change to that order.
+  So a reply may quote an extra whose email was deleted, and give the right one.
 - An attachment is searched if its type is plain text or an email, or if it has no particular type and
   its name ends in `.txt` or `.eml`. So are an attached email's own attachments, its HTML if it has no
   plain text, and anything after an email's last part. Emails nested over 100 deep are refused.

@@ -866,3 +866,12 @@ test "an extra outside an instruction stops the run" with scenarios {
     expect is_refused_for(result, "email 2")
   })
 }
+
+test "a reply may correct an extra whose email was deleted" with scenarios {
+  reply = extra("rent", "GBP 250.00 on 2027-03-15") + quoted(service_charge())
+  saved = [sent_on(4, rent()), sent_on(5, service_charge(), "X-Status: D\n"), sent_on(6, reply)]
+  with_tool(() => {
+    expect run_with("--from 2027-03-01 --until 2027-03-30", saved).exit_code == 0
+    expect saved_subjects() == ["Due 2027-03-15: GBP 250.00 to Acme Lettings (rent)"]
+  })
+}
