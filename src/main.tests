@@ -875,3 +875,50 @@ test "a reply may correct an extra whose email was deleted" with scenarios {
     expect saved_subjects() == ["Due 2027-03-15: GBP 250.00 to Acme Lettings (rent)"]
   })
 }
+
+fn plain_rent() -> Text {
+  sent_on(4, new_order("rent", "Acme", "1,250", "monthly on the 31st"))
+}
+
+fn run_in_march(saved: [Text]) -> CommandResult {
+  run_with("--from 2027-03-01 --until 2027-03-31", [plain_rent()] + saved)
+}
+
+test "a quoted extra isn't corrected by a new amount, or by a different extra" with scenarios {
+  own = each(
+    change("rent", "Amount: GBP 1,100", "2027-03-01"),
+    extra("rent", "GBP 35.00 on 2027-03-22"),
+  )
+  with_tool(() => {
+    expect is_refused_for(run_in_march([sent_on(6, own + quoted(service_charge()))]), "\"rent\"")
+  })
+}
+
+test "a reply may correct an extra's amount or its date, or a mistyped amount" with scenarios {
+  saved = [
+    sent_on(5, extra("rent", "GBP 250.00 on 2027-03-15") + quoted(service_charge())),
+    sent_on(
+      6,
+      extra("rent", "GBP 35.00 on 2027-03-22") + quoted(extra("rent", "GBP 35.00 on 2027-03-19")),
+    ),
+    sent_on(
+      7,
+      change("rent", "Amount: GBP 1,100", "2027-03-01")
+        + quoted(change("rent", "Amount: GBP 1,10", "2027-03-01")),
+    ),
+  ]
+
+  printed = """
+    Payments due from 2027-03-01 to 2027-03-31
+
+    Order  Date                  Amount  Payee
+
+    rent   2027-03-15 Mon    GBP 250.00  Acme (extra)
+    rent   2027-03-22 Mon     GBP 35.00  Acme (extra)
+    rent   2027-03-31 Wed  GBP 1,100.00  Acme
+
+    """
+  with_tool(() => {
+    expect run_in_march(saved) == CommandResult { stdout: printed }
+  })
+}
