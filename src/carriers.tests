@@ -165,6 +165,77 @@ test "a copy that its email corrects changes nothing" (carrier: Carrier, sample:
   }
 }
 
+// A line of a change. `term` is empty if it isn't for one, and `pounds` and `due` are those of an
+// extra that can be read.
+table ChangeLine | text: Str                     | term: Str  | pounds: Int? | due: Str? {
+  payee          | "Payee: Jet"                  | "payee"    | none         | none
+  no_payee       | "Payee:"                      | "payee"    | none         | none
+  amount         | "Amount: 1,000"               | "amount"   | none         | none
+  bad_amount     | "AMOUNT : 1,00"               | "amount"   | none         | none
+  schedule       | "Schedule: weekly"            | "schedule" | none         | none
+  bad_schedule   | "Sche\u{2060}dule: often"     | "schedule" | none         | none
+  notice         | "Notice: default"             | "notice"   | none         | none
+  bad_notice     | "notice: soon"                | "notice"   | none         | none
+  extra          | "Extra: 200.00 on 2027-03-15" | "extra"    | 200          | "March"
+  later_extra    | "extra: 200 ON 2027-04-15"    | "extra"    | 200          | "April"
+  other_extra    | "Extra: 35 on 2027-05-15"     | "extra"    | 35           | "May"
+  bad_extra      | "Extra: 35 on 15 May"         | "extra"    | none         | none
+  effective      | "Effective: 2027-03-01"       | ""         | none         | none
+  bad_label      | "Amont: 5"                    | ""         | none         | none
+}
+
+table Correction | text: Str                  | term: Str  | pounds: Int? | due: Str? {
+  payee          | "Payee: Jet Ltd"           | "payee"    | none         | none
+  amount         | "Amount: 100"              | "amount"   | none         | none
+  schedule       | "Schedule: yearly"         | "schedule" | none         | none
+  notice         | "Notice: 2 working days"   | "notice"   | none         | none
+  march_extra    | "Extra: 250 on 2027-03-15" | "extra"    | 250          | "March"
+  june_extra     | "Extra: 200 on 2027-06-15" | "extra"    | 200          | "June"
+  small_extra    | "Extra: 35 on 2027-04-15"  | "extra"    | 35           | "April"
+}
+
+type ChangeLines = List<ChangeLine> where it.size <= 3
+type Corrections = List<Correction> where it.size <= 5
+
+fn Correction.answers(self, line: ChangeLine) -> Bool {
+  @term == line.term and (line.due is none or @due == line.due or @pounds == line.pounds)
+}
+
+// Each is a change of its own, from a day of its own.
+fn changes_to(name: Str, corrections: [Correction]) -> Text {
+  var text = ""
+  for at, each in corrections {
+    text.add("Change order: {name}\n{each.text}\nEffective: 2027-02-0{at + 1}\n\n")
+  }
+
+  text
+}
+
+test "we're told of a copied change just when its email leaves one of its terms uncorrected" (
+  carrier: Carrier,
+  lines: ChangeLines,
+  corrections: Corrections,
+  to_rent: Corrections,
+) {
+  own = "{changes_to("GAS", corrections)}{changes_to("rent", to_rent)}Cancel order: gas"
+  email = carrier.email(own, "Change order: gas{lines.map(line => "\n{line.text}").join("")}")
+  is_corrected = not corrections.is_empty()
+    and lines.all(line => line.term == "" or corrections.any(each => each.answers(line)))
+  if is_corrected {
+    expect orders_after([email]) == orders_after([plain_email(own)])
+  } else {
+    expect is_told([email], 2, "gas")
+  }
+}
+
+test "each copied line is corrected just by its own term, whatever else is wrong with the copy" {
+  line = each(ChangeLine.all)
+  correction = each(Correction.all)
+  copied = quoted("Change order: gas\n{each("", "Effective: soon\n")}{line.text}")
+  email = plain_email(changes_to("gas", [correction]) + copied)
+  expect complaints_of([email]).is_empty() == (line.term == "" or correction.answers(line))
+}
+
 test "only the same heading corrects a copy" (carrier: Carrier) {
   expect is_told([carrier.email("Change order: gas\nAmount: 5", "Cancel order: gas")], 2, "gas")
 }
