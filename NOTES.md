@@ -14,7 +14,7 @@ None.
 6. An email that can't be understood is never passed over in silence.
 7. Writing the reminders never destroys other mail, or leaves half a file.
 8. A quoted or forwarded instruction is never acted on, and is never the only copy without my being
-   told.
+   told. A copied term that's neither saved nor corrected is never lost in silence.
 9. Moving a monthly or quarterly order's day never adds a payment to a month or takes one away, and
    changes nothing that's due before its effective date.
 10. Every listed payment is in exactly one reminder. With notice, that's dated on a working day, with
@@ -77,8 +77,9 @@ None.
   heading or a change in the number of `>` marks. Its fields are compared by value, so `1,250` matches
   `1250.00`, but a missing Effective line matches only a missing one. A copy that would be refused as
   an instruction matches none, and a deleted email gives none.
-- A copy of an extra counts as corrected, like any other, if its email has its own change to that order.
-  So a reply may quote an extra whose email was deleted, and give the right one.
+- A copied change has a line for a term if a line has that label and its colon, whatever the value. A
+  mistyped label needs no correction, and nor does Effective. The email's own changes to the order count
+  together, and one own Extra may correct several copied ones. The same amount means the same currency too.
 - An attachment is searched if its type is plain text or an email, or if it has no particular type and
   its name ends in `.txt` or `.eml`. So are an attached email's own attachments, its HTML if it has no
   plain text, and anything after an email's last part. Emails nested over 100 deep are refused.

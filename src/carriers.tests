@@ -159,9 +159,9 @@ test "a copy of a saved instruction changes nothing" (
 }
 
 test "a copy that its email corrects changes nothing" (carrier: Carrier, sample: Sample) {
+  own = if sample is :change { "{sample.other}\nPayee: Jet Ltd" } else { sample.other }
   for copied in [sample.text, "{sample.text}\nAmount: lots"] {
-    expect orders_after([carrier.email(sample.other, copied)])
-      == orders_after([plain_email(sample.other)])
+    expect orders_after([carrier.email(own, copied)]) == orders_after([plain_email(own)])
   }
 }
 

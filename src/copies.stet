@@ -1,8 +1,11 @@
 // Finds the instructions that an email quotes, forwards or has attached. They're never acted on,
 // since they may be old ones, but one that's nowhere else mustn't be lost in silence.
 
+import time { Date }
 import unicode
-import ./instructions { Heading, Instruction }
+import ./amount { Amount }
+import ./extras { Extra }
+import ./instructions { Field, Heading, Instruction }
 
 const quote_marks = ascii_set("> ")
 
@@ -12,21 +15,63 @@ pub data Copied { reference: Text, instruction: Instruction? }
 // `depth` counts the > marks that were in front of `text`.
 type Line { depth: Int, text: Text }
 
-// `texts` is all the text in an email, and `own` is the sender's own instructions. Anything with
-// the heading and order of one of those is left out, since it's that one or is corrected by it.
+// Something that an email's own instructions give for an order.
+type Given = heading(Heading) | term(Field) | extra_of(Amount) | extra_on(Date)
+
+// `texts` is all the text in an email, and `own` is the sender's own instructions. Those are left
+// out, and so is any copy that they correct.
 pub fn find(texts: [Text], own: [Instruction]) -> List<Copied> {
-  corrected = Set.of(own.map(each => (each.heading(), unicode.name_key(each.reference))))
+  var by_order = Map<Text, Set<Given>>()
+  for each in own {
+    by_order.get_or_insert(unicode.name_key(each.reference), Set()).extend(given_by(each))
+  }
+
   var found = Set<Copied>()
   for text in texts {
     lines = text.lines().map(unquoted)
     for at, line in lines {
       (heading, reference) = instructions.split_heading(line.text) else continue
-      if reference.is_empty() or corrected.has((heading, unicode.name_key(reference))) { continue }
-      found.add(Copied { reference, instruction: read_first(lines[at..]) })
+      if reference.is_empty() { continue }
+      paragraph = first_paragraph(lines[at..])
+      if by_order.get(unicode.name_key(reference)) is some(given)
+          and is_corrected(heading, paragraph, given) {
+        continue
+      }
+
+      found.add(Copied { reference, instruction: parse(paragraph) })
     }
   }
 
   found.keys()
+}
+
+fn given_by(instruction: Instruction) -> List<Given> {
+  var given: List<Given> = [:heading(instruction.heading())]
+  if instruction.action is :change(changes) {
+    for field in changes.terms() { given.push(:term(field)) }
+    if changes.extra is some(extra) {
+      given.append([:term(:extra), :extra_of(extra.amount), :extra_on(extra.date)])
+    }
+  }
+
+  given
+}
+
+// A change goes by its lines, since one that's being corrected may not be well formed.
+fn is_corrected(heading: Heading, paragraph: [Line], given: Set<Given>) -> Bool {
+  given.has(:heading(heading))
+    and (heading is not :change or paragraph.all(line => is_line_corrected(line.text, given)))
+}
+
+fn is_line_corrected(line: Str, given: Set<Given>) -> Bool {
+  (field, value) = instructions.split_field(line) else return true
+
+  // Extras add up, so one with another amount and another date is a different payment.
+  if field is :extra and Extra.parse(value) is some(extra) {
+    return given.has(:extra_of(extra.amount)) or given.has(:extra_on(extra.date))
+  }
+
+  field is :effective or given.has(:term(field))
 }
 
 fn unquoted(line: Str) -> Line {
@@ -35,10 +80,13 @@ fn unquoted(line: Str) -> Line {
   Line { depth: text[..start].count(">"), text: text[start..] }
 }
 
-// Reads the instruction whose heading is the first of `lines`.
-fn read_first(lines: [Line]) -> Instruction? {
+// The lines of the instruction whose heading is the first of `lines`.
+fn first_paragraph(lines: [Line]) -> [Line] {
   size = lines[1..].find_where(line => line.depth != lines[0].depth or ends_instruction(line.text))
-  paragraph = lines[..if size is some(fields) { 1 + fields } else { lines.size }]
+  lines[..if size is some(fields) { 1 + fields } else { lines.size }]
+}
+
+fn parse(paragraph: [Line]) -> Instruction? {
   found = instructions.parse(paragraph.map(line => line.text).join("\n")) catch _ { return none }
   found.first()
 }

@@ -69,7 +69,7 @@ pub table Heading | label: Str {
   cancel          | "cancel order"
 }
 
-type Field = payee | amount | schedule | notice | extra | effective
+pub type Field = payee | amount | schedule | notice | extra | effective
 
 // An instruction whose paragraph is still being read.
 type Draft {
@@ -160,6 +160,12 @@ fn heading_for(label: Str) -> Heading? {
 pub fn split_heading(line: Str) -> (Heading, Str)? {
   (label, value) = split_label(line)
   (try heading_for(lookalikes.visible(label).trim()), value)
+}
+
+// The field that a tidied line appears to give, and its value.
+pub fn split_field(line: Str) -> (Field, Str)? {
+  (label, value) = split_label(line)
+  (try Field.from_name(lookalikes.visible(label).trim()), value)
 }
 
 fn parse_name(text: Str) -> Text? {
@@ -256,7 +262,7 @@ pub fn find_overridden(found: [Instruction], sent: Date) -> Str? {
 }
 
 // An extra isn't a term, since extras add up and none overrides another.
-fn Changes.terms(self) -> List<Field> {
+pub fn Changes.terms(self) -> List<Field> {
   Field.all.filter(field => match field {
     :payee => @payee is not none
     :amount => @amount is not none
