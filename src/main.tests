@@ -922,3 +922,33 @@ test "a reply may correct an extra's amount or its date, or a mistyped amount" w
     expect run_in_march(saved) == CommandResult { stdout: printed }
   })
 }
+
+test "an extra that's saved twice counts once, though its From or its Date differs" with scenarios {
+  id = "Message-ID: <1@example.com>\n"
+  small = extra("rent", "GBP 10.00 on 2027-03-24")
+  saved = [
+    sent_on(5, service_charge(), id),
+    saved_email("5 Jan 2027 09:00:01 +0000", service_charge(), id)
+      .replace("Ann <ann@", "Ann via Accounts <accounts@"),
+    sent_on(6, extra("rent", "GBP 35.00 on 2027-03-22")),
+    sent_on(6, extra("rent", "GBP 35.00 on 2027-03-22")).replace("<ann@example", "<Ann@Example"),
+    sent_on(7, small, "Message-ID: <2@example.com>\n"),
+    saved_email("7 Jan 2027 10:00 +0000", small, "Message-ID: <3@example.com>\n"),
+  ]
+
+  printed = """
+    Payments due from 2027-03-01 to 2027-03-31
+
+    Order  Date                  Amount  Payee
+
+    rent   2027-03-15 Mon    GBP 200.00  Acme (extra)
+    rent   2027-03-22 Mon     GBP 35.00  Acme (extra)
+    rent   2027-03-24 Wed     GBP 10.00  Acme (extra)
+    rent   2027-03-24 Wed     GBP 10.00  Acme (extra)
+    rent   2027-03-31 Wed  GBP 1,250.00  Acme
+
+    """
+  with_tool(() => {
+    expect run_in_march(saved) == CommandResult { stdout: printed }
+  })
+}
