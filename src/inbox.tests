@@ -235,3 +235,76 @@ test "an extra that's saved twice counts once, even if its Date is rewritten in 
   expect extra_count(sent, each(sent, "4 Jan 2027 20:30 -0800", "5 Jan 2027 04:30 +0000")) == 1
   expect extra_count(sent, "4 Jan 2027 23:31 -0500") == 2
 }
+
+table Sender  | address: Str      | person: Str {
+  ann         | "ann@example.com" | "Ann"
+  shouted_ann | "ANN@Example.com" | "Ann"
+  zoe         | "zoë@example.com" | "Zoë"
+  shouted_zoe | "ZOË@example.com" | "Zoë"
+}
+
+table Sent   | text: Str                   | second: Int {
+  at_first   | "4 Jan 2027 23:30:00 -0500" | 0
+  in_utc     | "5 Jan 2027 04:30:00 +0000" | 0
+  just_after | "4 Jan 2027 23:30:01 -0500" | 1
+}
+
+table IdLine | text: Str                       | id: Str? {
+  missing    | ""                              | none
+  blank      | "Message-ID: \n"                | none
+  empty      | "Message-ID: <>\n"              | none
+  first      | "Message-ID: <a@example.com>\n" | "a"
+  folded     | "message-id:\n <a@example.com> (relayed)\n" | "a"
+  bare       | "Message-ID: a@example.com\n"   | "a"
+  second     | "Message-ID: <A@example.com>\n" | "A"
+}
+
+data Save { sender: Sender, sent: Sent, id_line: IdLine, is_large: Bool }
+type Saves = List<Save> where it.size <= 6
+
+fn Save.text(self) -> Text {
+  body = "Change order: rent\nExtra: {if @is_large { 200 } else { 5 }} on 2027-03-15"
+  saved_email(@sent.text, body, @id_line.text).replace("<ann@example.com>", "<{@sender.address}>")
+}
+
+fn Save.is_copy_of(self, other: Save) -> Bool {
+  @is_large == other.is_large
+    and ((@sender.person == other.sender.person and @sent.second == other.sent.second)
+      or (@id_line.id is not none and @id_line.id == other.id_line.id))
+}
+
+// The first save of each email. A copy of a copy is the same email.
+fn originals(saves: [Save]) -> List<Save> {
+  var firsts = List<Save>(), known = List<Save>()
+  for save in saves {
+    if known.has(save) { continue }
+    firsts.push(save)
+    known.push(save)
+    for _ in saves {
+      known = saves.filter(each => known.any(other => each.is_copy_of(other)))
+    }
+  }
+
+  firsts
+}
+
+fn check_saves(saves: [Save]) {
+  firsts = originals(saves)
+  order = book_of(rent() + saves.map(save => save.text()).join("")).orders()[0]
+  expect order.extras.size == firsts.size
+  expect [order] == book_of(rent() + firsts.map(save => save.text()).join("")).orders()
+}
+
+test "each email gives one extra, from its first copy, however it was saved" (saves: Saves) {
+  check_saves(saves)
+}
+
+test "two copies with nothing in common count as one if a third matches both" {
+  original = Save { sender: :ann, sent: :at_first, id_line: :first, is_large: true }
+  relayed = Save { ..original, sender: :zoe, sent: :just_after }
+  var saves: List<Save> = [original, Save { ..relayed, id_line: :missing }]
+  if each(true, false) { saves.reverse() }
+  saves.insert(each(0..3), relayed)
+  expect originals(saves).size == 1
+  check_saves(saves)
+}
