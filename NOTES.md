@@ -49,9 +49,11 @@ None.
 - With no Effective line, a schedule's `from` date is the effective date if it's after the day sent.
 - The day that an email was sent is the one in its sender's time zone. "Today" is the machine's.
 - An effective date may be in the past.
-- An email that was saved twice counts once. Two count as one if they have the same sender, instant
-  and instructions, and either give an extra or have the same day in their Date headers. The first in the
-  mbox is kept.
+- An email that was saved twice counts once. Two with the same instructions count as one if they have the
+  same Message-ID, which isn't empty. They also do if they have the same sender, whatever its capitals, and
+  the same instant, and either give an extra or have the same day in their Date headers. Two that each
+  count as one with a third are one too. The first in the mbox is kept, with its own sender and date.
+- A Message-ID's capitals count, and its angle brackets, spaces and comments don't.
 - An email that a mail program marked deleted is left out. A word, as in `X-Status: APPROVED`, isn't
   such a mark. One whose `X-Gmail-Labels` has the whole label Trash, Draft or Drafts, in just that
   case, is left out too. A comma inside quotes doesn't end a label.

@@ -9,35 +9,11 @@ import ./copies { Copied }
 import ./instructions { Instruction }
 import ./orders { Source }
 
-pub data Email { source: Source, sent_at: Moment, instructions: List<Instruction> }
-
-// Two saved emails count as one if these are equal.
-pub data Identity { sender: Text, sent: Date?, sent_at: Moment, instructions: List<Instruction> }
-
-// A mail program may rewrite the Date header in another zone, where it's another day. That mustn't
-// double an extra.
-pub fn Email.identity(self) -> Identity {
-  has_extra = @instructions.any(instruction => instruction.extra_date() is not none)
-  Identity {
-    sender: @source.sender,
-    sent: if has_extra { none } else { @source.sent },
-    sent_at: @sent_at,
-    instructions: @instructions,
-  }
-}
-
-// Emails that differ in what they ask, who asked or when are never taken for one. If they agree in
-// those and give an extra, they always are.
-pub proof fn counts_as_one(a: Email, b: Email) {
-  spec gives_extra = any each in a.instructions {
-    each.action is :change(changes) and changes.extra is not none
-  }
-
-  claim (a.identity() == b.identity())
-    == (a.instructions == b.instructions
-      and a.source.sender == b.source.sender
-      and a.sent_at == b.sent_at
-      and (gives_extra or a.source.sent == b.source.sent))
+pub data Email {
+  source: Source,
+  sent_at: Moment,
+  message_id: Text?,
+  instructions: List<Instruction>,
 }
 
 // Copies aren't part of the Email, since they don't make it a different one.
@@ -105,6 +81,7 @@ pub fn parse(bytes: [u8]) -> Reading {
   email = Email {
     source: Source { sender, sent: local.date },
     sent_at: date.moment() else local.date.at(local.time),
+    message_id: message_id_of(message.headers),
     instructions: found,
   }
 
@@ -117,6 +94,12 @@ fn sender_of(headers: mime.Headers) -> Text? {
   [value] = headers.get_all("from") else return none
   [mailbox] = mime.parse_mailboxes_strict(value) catch _ { return none } else return none
   if mailbox.address.is_empty() { none } else { mailbox.address }
+}
+
+// Some programs leave off the angle brackets. An empty Message-ID is the same as none.
+fn message_id_of(headers: mime.Headers) -> Text? {
+  value = try headers.get("message-id")
+  mime.parse_message_ids(if value.has('<') { value } else { concat(["<", value, ">"]) }).first()
 }
 
 // An email that's added to the mbox without a separator line becomes the end of the one before it,

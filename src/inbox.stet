@@ -4,7 +4,8 @@ import unicode
 import extra/mbox
 import ./book { Book }
 import ./copies { Copied }
-import ./emails { Email, Identity }
+import ./duplicates
+import ./emails { Email }
 import ./instructions { Instruction }
 import ./marks
 import ./orders { Payment, Source }
@@ -26,17 +27,9 @@ type Entry { label: Label, email: Email }
 pub type Inbox {
   count: Int = 0,
   entries: List<Entry> = [],
-  seen: Set<Identity> = Set(),
   carried: List<(Label, Copied)> = [],
   complaints: List<Complaint> = [],
 }
-  claim every identity in @seen { @entries.any(entry => entry.email.identity() == identity) }
-  claim every entry in @entries { @seen.has(entry.email.identity()) }
-
-  // No email is kept twice, however often it was saved.
-  claim every i in 0..@entries.size {
-    every j in 0..i { @entries[j].email.identity() != @entries[i].email.identity() }
-  }
 
 pub fn Inbox.new() -> Inbox { Inbox {} }
 
@@ -46,14 +39,12 @@ pub fn Inbox.add(edit self, message: mbox.Message) {
 }
 
 fn Inbox.add_email(edit self, bytes: [u8]) {
-  // An email is either kept or complained of, and none that came before it is forgotten.
+  // An email is either stored or complained of, and none that came before it is forgotten.
   claim if emails.parse(bytes) returns reading {
-    @entries.any(entry => entry.email.identity() == reading.email.identity())
-      and @complaints == old @complaints
+    @entries.any(entry => entry.email == reading.email) and @complaints == old @complaints
   }
 
-  // The same goes for the copies that it carries, even if it counts as an email that's kept
-  // already.
+  // The same goes for the copies that it carries.
   claim if emails.parse(bytes) returns reading {
     every copied in reading.copies { @carried.any(each => each.1 == copied) }
   }
@@ -71,13 +62,7 @@ fn Inbox.add_email(edit self, bytes: [u8]) {
   }
 
   for copied in reading.copies { @carried.push((label, copied)) }
-
-  // An email that was saved twice counts once.
-  email = reading.email
-  identity = email.identity()
-  if @seen.has(identity) { return }
-  @seen.add(identity)
-  @entries.push(Entry { label, email })
+  @entries.push(Entry { label, email: reading.email })
 }
 
 // There's no book unless every email was understood, since the one that wasn't may be a
@@ -90,7 +75,7 @@ pub fn Inbox.book(self) -> Book {
 
   // The emails are applied in the order that they were sent.
   claim before apply_all(entries, _) {
-    is_permutation(entries, @entries) and every i in 0..entries.size {
+    is_permutation(entries, @originals()) and every i in 0..entries.size {
       every j in 0..i { entries[j].email.sent_at <= entries[i].email.sent_at }
     }
   }
@@ -99,7 +84,7 @@ pub fn Inbox.book(self) -> Book {
 
   // Whatever else was sent, and in whatever order, a cancelled order has no later payment.
   claim if succeeds {
-    every entry in @entries {
+    every entry in @originals() {
       every instruction in entry.email.instructions {
         result.order_called(instruction.reference) is some(order) and every payment: Payment {
           if instruction.action is :cancel
@@ -112,12 +97,47 @@ pub fn Inbox.book(self) -> Book {
   }
 
   var complaints = @complaints + @only_copies()
-  book = apply_all(@entries.sorted_by(entry => entry.email.sent_at), edit complaints)
+  book = apply_all(@originals().sorted_by(entry => entry.email.sent_at), edit complaints)
   if not complaints.is_empty() {
     fail Rejected { complaints: complaints.sorted_by(complaint => complaint.label.number) }
   }
 
   book
+}
+
+// An email that was saved twice counts once.
+fn Inbox.originals(self) -> List<Entry> {
+  // No email is kept twice, however often it was saved.
+  claim every i in 0..result.size {
+    every j in 0..i {
+      not duplicates.is_same_email(result[j].email, result[i].email)
+    }
+  }
+
+  // None is made up, and none is left out unless one with the same instructions is kept.
+  claim every kept in result { @entries.has(kept) }
+  claim every entry in @entries {
+    any kept in result { kept.email.instructions == entry.email.instructions }
+  }
+
+  // One that's sent afresh is kept, even if it asks for the same.
+  claim every i in 0..@entries.size {
+    result.has(@entries[i]) or any j in 0..@entries.size {
+      j != i and duplicates.is_same_email(@entries[j].email, @entries[i].email)
+    }
+  }
+
+  firsts = duplicates.first_copies(@entries.map(entry => entry.email))
+  var kept = List<Entry>()
+  for at, entry in @entries {
+    invariant every each in kept {
+      any i in 0..at { firsts[i] == i and @entries[i] == each }
+    }
+
+    if firsts[at] == at { kept.push(entry) }
+  }
+
+  kept
 }
 
 // A complaint for each copy of an instruction that no saved email gives as its own.
