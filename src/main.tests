@@ -952,3 +952,16 @@ test "an extra that's saved twice counts once, though its From or its Date diffe
     expect run_in_march(saved) == CommandResult { stdout: printed }
   })
 }
+
+fn inline_file_above(filed: Str, own: Str) -> Text {
+  file = "Content-Type: text/plain; name=old.txt\nContent-Disposition: inline; filename=old.txt\n"
+  parts = "--b\n{file}\n{filed}\n--b\nContent-Disposition: inline\n\n{own}\n--b--"
+  sent_on(8, parts, "Content-Type: multipart/mixed; boundary=b\n")
+}
+
+test "a file that's marked inline and comes first isn't acted on" with scenarios {
+  with_tool(() => {
+    email = inline_file_above("Cancel order: rent", "Should we send this? Not yet.")
+    expect is_refused_for(run_in_march([email]), "\"rent\"")
+  })
+}
