@@ -13,8 +13,8 @@ None.
 5. No payment that's due within the horizon goes without a reminder.
 6. An email that can't be understood is never passed over in silence.
 7. Writing the reminders never destroys other mail, or leaves half a file.
-8. A quoted or forwarded instruction is never acted on, and is never the only copy without my being
-   told. A copied term that's neither saved nor corrected is never lost in silence.
+8. A quoted, forwarded or attached instruction is never acted on, and is never the only copy without my
+   being told. A copied term that's neither saved nor corrected is never lost in silence.
 9. Moving a monthly or quarterly order's day never adds a payment to a month or takes one away, and
    changes nothing that's due before its effective date.
 10. Every listed payment is in exactly one reminder. With notice, that's dated on a working day, with
@@ -82,9 +82,11 @@ None.
 - A copied change has a line for a term if a line has that label and its colon, whatever the value. A
   mistyped label needs no correction, and nor does Effective. The email's own changes to the order count
   together, and one own Extra may correct several copied ones. The same amount means the same currency too.
+- Any `filename` or `name` parameter makes a part an attachment, even if it's empty or can't be decoded.
 - An attachment is searched if its type is plain text or an email, or if it has no particular type and
   its name ends in `.txt` or `.eml`. So are an attached email's own attachments, its HTML if it has no
-  plain text, and anything after an email's last part. Emails nested over 100 deep are refused.
+  plain text, and anything after an email's last part. Emails nested over 100 deep are refused. Each part
+  of an attached multipart is an attachment of its own. An HTML file isn't searched, even if it's inline.
 - An amount is above zero, with at most two decimal places. `1,25` and `1.250` are refused as
   unclear. A change replaces the currency along with the number.
 - A name or a payee has to be visible, and can't hold control characters. Byte-order marks,

@@ -8,6 +8,7 @@ import html/appearance
 import ./copies { Copied }
 import ./instructions { Instruction }
 import ./orders { Source }
+import ./parts { Parts }
 
 pub data Email {
   source: Source,
@@ -119,10 +120,11 @@ fn all_texts(message: mime.Part, bytes: [u8], depth: Int = 0) -> List<Text> {
     fail Unreadable.damaged("{mime.RecoverableError.too_deep}")
   }
 
-  var texts = message.body_parts("text/plain")
+  parts = Parts(message)
+  var texts = parts.own_text()
     .map(part => if is_plain(part) { part.text_lossy() } else { without_markup(part) })
 
-  for file in message.attachments() {
+  for file in parts.attachments() {
     match file_type(file) {
       "text/plain" => texts.push(file.text_lossy())
       "message/rfc822" | "message/global" => {
@@ -151,9 +153,10 @@ fn file_type(file: mime.Part) -> Text {
 }
 
 fn plain_text(message: mime.Part) -> Text {
-  shown = message.body_parts("text/plain")
-  parts = shown.filter(is_plain)
-  if parts.is_empty() { fail Unreadable.no_plain_text }
+  parts = Parts(message)
+  shown = parts.own_text()
+  plain = shown.filter(is_plain)
+  if plain.is_empty() { fail Unreadable.no_plain_text }
   if shown.any(
     part => not is_plain(part) and instructions.mentions_instruction(without_markup(part))
   ) {
@@ -161,7 +164,7 @@ fn plain_text(message: mime.Part) -> Text {
   }
 
   // Lossy decoding could drop a digit or a currency sign.
-  texts = parts.map(part => part.text_strict()) catch e { fail Unreadable.damaged("{e}") }
+  texts = plain.map(part => part.text_strict()) catch e { fail Unreadable.damaged("{e}") }
   texts.join("\n\n")
 }
 
