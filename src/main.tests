@@ -965,3 +965,23 @@ test "a file that's marked inline and comes first isn't acted on" with scenarios
     expect is_refused_for(run_in_march([email]), "\"rent\"")
   })
 }
+
+test "an email that was joined to a folder's own data is neither destroyed nor passed over"
+    with scenarios {
+  joined = """
+    {folder_data}From: ann@example.com
+    Date: 5 Jan 2027 09:00 +0000
+    Message-ID: <9@example.com>
+
+    Cancel order: rent
+
+    """
+  with_tool(() => {
+    expect is_refused_for(run_in_march([joined]), "email 2")
+
+    write_file("out", joined)
+    expect run_in_march([])
+      == refusal(3, "out holds something other than reminders, so it wasn't replaced")
+    expect read_file("out") == joined
+  })
+}
