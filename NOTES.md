@@ -57,6 +57,9 @@ None.
 - An email that a mail program marked deleted is left out. A word, as in `X-Status: APPROVED`, isn't
   such a mark. One whose `X-Gmail-Labels` has the whole label Trash, Draft or Drafts, in just that
   case, is left out too. A comma inside quotes doesn't end a label.
+- A mail program's "FOLDER INTERNAL DATA" message is left out of the instructions, and may be replaced in
+  `--out`. But if it has over one paragraph of text, or a second `From:`, it's refused, and counts as other
+  mail.
 - An email needs one sender, a Date header, undamaged plain text and at least one instruction.
   It's refused if a part that's only in HTML has a heading's words or a field's label, or if its
   text has a `Message-ID:` line, which suggests an email that was added to the mbox without a

@@ -35,6 +35,13 @@ pub fn Inbox.new() -> Inbox { Inbox {} }
 
 pub fn Inbox.add(edit self, message: mbox.Message) {
   if marks.is_folder_data(message) or marks.is_deleted(message) { return }
+  if marks.starts_as_folder_data(message) {
+    reason =
+      "it's a mail folder's own message with more after it, so an email may have been joined to it"
+    @complaints.push(Complaint { label: @next_label(message.bytes), reason })
+    return
+  }
+
   @add_email(message.bytes)
 }
 
@@ -54,8 +61,7 @@ fn Inbox.add_email(edit self, bytes: [u8]) {
   claim @complaints.size > old @complaints.size or emails.parse(bytes) returns _
   claim (old @entries).is_prefix_of(@entries) and (old @complaints).is_prefix_of(@complaints)
 
-  @count += 1
-  label = Label { number: @count, subject: emails.subject(bytes) }
+  label = @next_label(bytes)
   reading = emails.parse(bytes) catch reason {
     @complaints.push(Complaint { label, reason: "{reason}" })
     return
@@ -63,6 +69,11 @@ fn Inbox.add_email(edit self, bytes: [u8]) {
 
   for copied in reading.copies { @carried.push((label, copied)) }
   @entries.push(Entry { label, email: reading.email })
+}
+
+fn Inbox.next_label(edit self, bytes: [u8]) -> Label {
+  @count += 1
+  Label { number: @count, subject: emails.subject(bytes) }
 }
 
 // There's no book unless every email was understood, since the one that wasn't may be a

@@ -38,10 +38,22 @@ fn is_senders_status(field: mime.Field) -> Bool {
     and not field.unfolded_value().all(letter => status_letters.has(letter))
 }
 
-// Whether this is the message in which Dovecot and Alpine keep a folder's own data.
+// Whether this is the message in which Dovecot and Alpine keep a folder's own data, and no more.
 pub fn is_folder_data(message: mbox.Message) -> Bool {
+  starts_as_folder_data(message) and not has_more_than_folder_data(message.bytes)
+}
+
+pub fn starts_as_folder_data(message: mbox.Message) -> Bool {
   message.is_folder_data()
     and (mime.Headers.parse(message.bytes).get_text("subject") else "").ends_with(
       "FOLDER INTERNAL DATA"
     )
+}
+
+// Its own text is one paragraph. An email with no body could be appended without making a second,
+// but would still bring a From field.
+fn has_more_than_folder_data(bytes: [u8]) -> Bool {
+  text = bytes[mime.Headers.parse(bytes).raw.size..].utf8_lossy()
+  text.trim().lines().any(line => line.is_blank())
+    or bytes.utf8_lossy().lower_ascii().count("from:") > 1
 }
