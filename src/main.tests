@@ -1044,3 +1044,40 @@ test "a folder's own message is one paragraph, however it's laid out" with scena
     expect run_in_march([]).exit_code == 3 and run_in_march([more]).exit_code == 1
   })
 }
+
+const flowed = "Content-Type: text/plain; charset=utf-8; format=flowed\n"
+
+test "a sentence that's wrapped just before a heading's words cancels nothing" with scenarios {
+  body = "The landlord rang this morning, and asked us on no account to send \ncancel order: rent"
+  with_tool(() => {
+    expect is_refused_for(run_in_march([sent_on(5, body, flowed)]), "send cancel order: rent")
+  })
+}
+
+test "a wrapped payee is read whole, beside a folder's data and an inline file" with scenarios {
+  trustees = "Payee: The Trustees of the Acme Lettings and Property Management"
+  gas = new_order("gas", "Flame", "90", "monthly on the 5th")
+  copied = quoted(change("rent", "{trustees} \nStaff Pension Scheme", "2027-03-20"))
+  saved = [
+    folder_data,
+    sent_on(5, service_charge()),
+    sent_on(6, change("rent", "{trustees} Staff \nPension Scheme", "2027-03-20"), flowed),
+    sent_on(7, gas + copied, flowed),
+    inline_file_above(service_charge(), change("gas", "Amount: GBP 95", "2027-03-01")),
+  ]
+
+  printed = """
+    Payments due from 2027-03-01 to 2027-03-31
+
+    Order  Date                  Amount  Payee
+
+    rent   2027-03-15 Mon    GBP 200.00  Acme (extra)
+    rent   2027-03-31 Wed  GBP 1,250.00  The Trustees of the Acme Lettings and Property Management Staff Pension Scheme
+
+    gas    2027-03-05 Fri     GBP 95.00  Flame
+
+    """
+  with_tool(() => {
+    expect run_in_march(saved) == CommandResult { stdout: printed }
+  })
+}
