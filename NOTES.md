@@ -64,6 +64,8 @@ None.
   It's refused if a part that's only in HTML has a heading's words or a field's label, or if its
   text has a `Message-ID:` line, which suggests an email that was added to the mbox without a
   separator.
+- In flowed text, a line that ends in a space isn't joined to an empty line, to a signature's `-- ` or to a
+  line with another number of `>` marks.
 - An mbox whose last line has no line ending is refused, since it may have been cut short.
 - Outside an instruction, a line is refused if it opens with Cancel, Change, Amend, a field's name
   other than Notice or Extra, words like `Stop order` or `Until 1 June`, or a date like 2027-04-01, unless

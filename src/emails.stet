@@ -6,6 +6,7 @@ import zone
 import extra/mime
 import html/appearance
 import ./copies { Copied }
+import ./flowed
 import ./instructions { Instruction }
 import ./orders { Source }
 import ./parts { Parts }
@@ -122,11 +123,11 @@ fn all_texts(message: mime.Part, bytes: [u8], depth: Int = 0) -> List<Text> {
 
   parts = Parts(message)
   var texts = parts.own_text()
-    .map(part => if is_plain(part) { part.text_lossy() } else { without_markup(part) })
+    .map(part => if is_plain(part) { shown_text(part) } else { without_markup(part) })
 
   for file in parts.attachments() {
     match file_type(file) {
-      "text/plain" => texts.push(file.text_lossy())
+      "text/plain" => texts.push(shown_text(file))
       "message/rfc822" | "message/global" => {
         raw = file.decoded_body_lossy()
         (attached, problems) = mime.parse(raw, mime.Limits {})
@@ -164,11 +165,16 @@ fn plain_text(message: mime.Part) -> Text {
   }
 
   // Lossy decoding could drop a digit or a currency sign.
-  texts = plain.map(part => part.text_strict()) catch e { fail Unreadable.damaged("{e}") }
+  texts = plain.map(part => flowed.unwrapped(part.text_strict(), part.headers)) catch e {
+    fail Unreadable.damaged("{e}")
+  }
+
   texts.join("\n\n")
 }
 
 fn is_plain(part: mime.Part) -> Bool { part.headers.content_type() == "text/plain" }
+
+fn shown_text(part: mime.Part) -> Text { flowed.unwrapped(part.text_lossy(), part.headers) }
 
 // The text of an HTML part, in the lines that a mail program would show.
 fn without_markup(part: mime.Part) -> Text {
