@@ -396,7 +396,7 @@ fn Flow.pieces(self, line: Str) -> List<Text> {
 fn Flow.part(self, text: Str) -> Content {
   var body = ""
   for line in text.lines() {
-    marks = line[..line.bytes.skip(0, ">")]
+    marks = line[..line.bytes.skip(0, ascii_set("> "))].trim_end()
     for piece in @pieces(line[marks.size..].trim()) {
       stuffing = if @stuffs_all or piece.starts_with(" ") { " " } else { "" }
       body.add("{marks}{stuffing}{piece}{if @has_crlf { "\r\n" } else { "\n" }}")
@@ -415,13 +415,14 @@ table Paragraph | text: Str {
   cancellation  | "Cancel order: gas\nEffective: 2027-02-10"
 }
 
-type Place = own | quote | deep_quote | text_file | attached_email
+type Place = own | quote | deep_quote | spaced_quote | text_file | attached_email
 
 fn Place.email(self, text: Str, lay_out: fn(Str) -> Content) -> Text {
   match self {
     :own => lay_out("{text}\n\n{rent_rise}").email()
     :quote => lay_out("{rent_rise}\n{quoted(text)}").email()
     :deep_quote => lay_out("{rent_rise}\n>{quoted(text).replace("\n>", "\n>>")}").email()
+    :spaced_quote => lay_out("{rent_rise}\n{quoted(quoted("Hello\n\n{text}\n\nThanks"))}").email()
     :text_file => {
       file = lay_out(text)
       carrying(Content { ..file, headers: "{file.headers}Content-Disposition: attachment\n" })

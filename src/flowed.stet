@@ -4,6 +4,7 @@
 import extra/mime { Headers }
 
 const signature_line = "-- "
+const quote_marks = ascii_set("> ")
 
 // A part's text in the lines that a mail program shows, with any > marks still in front of them.
 pub fn unwrapped(take text: Text, headers: Headers) -> Text {
@@ -12,8 +13,9 @@ pub fn unwrapped(take text: Text, headers: Headers) -> Text {
   deletes_space = has_param(headers, "delsp", "yes")
   var lines = List<Text>(), wrapped_depth: Int? = none
   for line in text.lines() {
-    depth = line.bytes.skip(0, ">")
-    content = line[depth..].trim_prefix(" ")
+    marks = marks_of(line)
+    depth = marks.count(">")
+    content = line[marks.size..].trim_prefix(" ")
     is_wrapped = content.ends_with(" ") and content != signature_line
     piece = if is_wrapped and deletes_space { content.trim_suffix(" ") } else { content }
 
@@ -21,13 +23,18 @@ pub fn unwrapped(take text: Text, headers: Headers) -> Text {
     if wrapped_depth == depth and not content.is_empty() and content != signature_line {
       lines[lines.size - 1].add(piece)
     } else {
-      lines.push("{line[..depth]}{piece}")
+      lines.push("{marks}{piece}")
     }
 
     wrapped_depth = if is_wrapped { depth } else { none }
   }
 
   lines.join("\n")
+}
+
+// Some programs write a quote of a quote as "> >", and not ">>".
+fn marks_of(line: Str) -> Str {
+  if line.starts_with(">") { line[..line.bytes.skip(0, quote_marks)].trim_end() } else { "" }
 }
 
 fn has_param(headers: Headers, name: Str, value: Str) -> Bool {

@@ -13,6 +13,10 @@ test "lines are only joined at one depth of quoting" {
   expect shown("a \n > b") == "a > b"
 }
 
+test "a quote of a quote may have spaces between its marks" {
+  expect shown("> > a \n> > b \n> > \n> > c \n> d") == "> >a b \n> >\n> >c \n>d"
+}
+
 test "a blank line and a signature line stand alone" {
   expect shown("a \n\nb \n-- \nc") == "a \n\nb \n-- \nc"
   expect shown("> a \n> \n> b \n> -- \n> c") == ">a \n>\n>b \n>-- \n>c"
