@@ -79,3 +79,28 @@ start=$(date +%s)
 [ "$(grep -c '^This is a one-off extra payment\.$' out)" = 20000 ]
 [ "$(grep -c '^From ' out)" = 125000 ]
 echo "20,000 extras took $(( $(date +%s) - start )) s"
+
+# One extra is saved 20,000 times, and each copy shares its Message-ID or its Date with the next. Then
+# one flowed email gives 20,000 more, and corrects a wrapped copy of each.
+awk 'function email(second, header) {
+  printf "From a@b.example Mon Jan  4 09:00:00 2027\nFrom: a@b.example\n%s\n", header
+  printf "Date: 4 Jan 2027 %02d:%02d:%02d +0000\n\n", second / 3600, second / 60 % 60, second % 60
+}
+BEGIN {
+  email(0, "Subject: Rent")
+  print "New order: rent\nPayee: p\nAmount: 1\nSchedule: monthly on the 31st\n"
+  for (n = 0; n < 20000; n++) {
+    email(1 + int(n / 2), "Message-ID: <" int((n + 1) / 2) "@b.example>")
+    print "Change order: rent\nExtra: 5 on 2027-03-15\n"
+  }
+
+  email(20000, "Content-Type: text/plain; format=flowed")
+  for (n = 1; n <= 20000; n++) {
+    print "Change order: rent\nExtra: " n " on 2030-01-01\n> Change \n> order: rent\n> Extra: " n " \n> on 2031-01-01\n"
+  }
+}' > in
+
+start=$(date +%s)
+"$PROGRAM" in --out out --from 2027-03-01 --until 2027-03-31 > table
+[ "$(grep -c ' (extra)$' table)" = 1 ]
+echo "20,000 saved copies and 20,000 corrections took $(( $(date +%s) - start )) s"
