@@ -1,7 +1,9 @@
 # Notes
 
 ## Open questions about the spec
-None.
+- Should a copied change run on past a blank line? It ends there, so an Extra that's set apart from its
+  quoted heading isn't seen, if the email has its own change to that order (rule 8).
+- Should HTML files be searched? They aren't, and that includes one that's inline, or in an attached multipart.
 
 ## Rules that must always hold
 1. If a month lacks the day that I asked for, the payment is due on its last day, and the next month
@@ -91,7 +93,7 @@ None.
 - An attachment is searched if its type is plain text or an email, or if it has no particular type and
   its name ends in `.txt` or `.eml`. So are an attached email's own attachments, its HTML if it has no
   plain text, and anything after an email's last part. Emails nested over 100 deep are refused. Each part
-  of an attached multipart is an attachment of its own. An HTML file isn't searched, even if it's inline.
+  of an attached multipart is an attachment of its own.
 - An amount is above zero, with at most two decimal places. `1,25` and `1.250` are refused as
   unclear. A change replaces the currency along with the number.
 - A name or a payee has to be visible, and can't hold control characters. Byte-order marks,
