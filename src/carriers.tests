@@ -1,9 +1,8 @@
 // Carries an instruction inside another email, in each way and in any nesting of them.
 
 import codec
-import extra/mbox
-import ./helpers { quoted, saved_email }
-import ./inbox { Inbox, Rejected }
+import ./helpers { book_of, quoted, saved_email }
+import ./inbox { Rejected }
 import ./orders { Order }
 
 const header = "From: Lee <lee@example.com>\nDate: 2 Jan 2027 09:00 +0000\nSubject: Gas\n"
@@ -107,10 +106,7 @@ const openings = """
 const rent_rise = "Change order: rent\nAmount: 950"
 
 fn orders_after(saved: [Text]) -> List<Order> {
-  var inbox = Inbox()
-  file = saved_email("1 Jan 2027 09:00 +0000", openings) + saved.join("")
-  for message in mbox.parse(file) { inbox.add(message) }
-  inbox.book().orders()
+  book_of(saved_email("1 Jan 2027 09:00 +0000", openings) + saved.join("")).orders()
 }
 
 fn complaints_of(saved: [Text]) -> List<Text> {

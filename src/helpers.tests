@@ -1,9 +1,42 @@
+// Values, orders and saved emails for any test.
+
 import time { Date }
+import extra/mbox
 import ./amount { Amount }
+import ./book { Book }
+import ./inbox { Inbox }
+import ./orders { Order, Source, Terms }
+import ./schedule { Rhythm, Schedule }
 
 pub fn day(text: Str) -> Date { Date.parse(text) else panic("a test's date is valid") }
 
 pub fn money(text: Str) -> Amount { Amount.parse(text) else panic("a test's amount is valid") }
+
+// An order whose email was sent on the day that it starts.
+pub fn order_of(
+  rhythm: Rhythm,
+  reference: Str = "rent",
+  payee: Str = "Acme",
+  amount: Str = "GBP 900",
+  start: Str = "2027-01-01",
+  sender: Str = "ann@example.com",
+) -> Order {
+  Order(reference, day(start), Terms {
+    payee,
+    amount: money(amount),
+    schedule: Schedule { start: day(start), rhythm },
+    source: Source { sender, sent: day(start) },
+  })
+}
+
+pub fn monthly(month_day: time.Day) -> Rhythm { :months(1, month_day) }
+
+// Reads the text of an mbox as the program does.
+pub fn book_of(file: Str) -> Book {
+  var inbox = Inbox()
+  for message in mbox.parse(file) { inbox.add(message) }
+  inbox.book()
+}
 
 // An email as it stands in an mbox file. `sent` is like "4 Jan 2027 09:00 +0000".
 pub fn saved_email(sent: Str, body: Str, headers: Str = "") -> Text {

@@ -6,8 +6,7 @@ import time { Date }
 import zone
 import extra/mbox
 import extra/mime
-import ./helpers { day, saved_email }
-import ./inbox { Inbox }
+import ./helpers { book_of, day, saved_email }
 import ./letters
 import ./listings { Listing, Policy }
 import ./orders { Horizon }
@@ -409,10 +408,7 @@ test "any history agrees with the calendar, however its emails were saved" (
   }
 
   if is_reversed { emails.reverse() }
-  var saved = Inbox()
-  for message in mbox.parse(emails.join("").repeat(if is_saved_twice { 2 } else { 1 })) {
-    saved.add(message)
-  }
+  book = book_of(emails.join("").repeat(if is_saved_twice { 2 } else { 1 }))
 
   (first, last) = if window is some((a, b)) {
     (min(a, b), max(a, b))
@@ -425,7 +421,7 @@ test "any history agrees with the calendar, however its emails were saved" (
   horizon = Horizon { first: date_of(first), last: date_of(last) }
   closed = office.closures.map(each => "{date_of(each.first)} to {date_of(each.first + each.more)}")
   policy = Policy { workdays: Workdays.parse(closed.join("\n")), notice: office.notice }
-  listings = saved.book().orders().map(order => Listing(order, horizon, policy))
+  listings = book.orders().map(order => Listing(order, horizon, policy))
   expect printed_rows(report.table_of(listings, horizon))
     == expected_rows(calendars, listed, first, last)
 

@@ -1,12 +1,6 @@
 import codec
 import time
-import ./helpers { day, folder_data, saved_email }
-
-fn book_of(file: Str) -> Book {
-  var inbox = Inbox()
-  for message in mbox.parse(file) { inbox.add(message) }
-  inbox.book()
-}
+import ./helpers { book_of, day, folder_data, saved_email }
 
 fn rent() -> Text {
   saved_email(

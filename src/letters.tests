@@ -1,26 +1,10 @@
 import ./emails
 import ./extras { Extra }
-import ./helpers { day, money, saved_email }
+import ./helpers { day, money, monthly, order_of, saved_email }
 import ./instructions
 import ./listings { Policy }
 import ./orders { Horizon, Order }
-import ./schedule { Schedule }
 import ./workdays { Workdays }
-
-fn monthly(
-  reference: Str,
-  month_day: time.Day,
-  payee: Str = "Acme",
-  amount: Str = "GBP 900",
-) -> Order {
-  start = day("2027-01-01")
-  Order(reference, start, orders.Terms {
-    payee,
-    amount: money(amount),
-    schedule: Schedule { start, rhythm: :months(1, month_day) },
-    source: orders.Source { sender: "ann@example.com", sent: start },
-  })
-}
 
 // The mbox for February and March 2027.
 fn written(
@@ -43,7 +27,7 @@ fn headers(file: [u8], name: Str) -> List<Text> {
 }
 
 test "a reminder says what to pay, when, and who asked for it" {
-  file = written([monthly("rent", 31)])
+  file = written([order_of(monthly(31))])
   message = mbox.parse(file)[0]
   expect is_reminder(message) and not file.has('\r')
   expect headers(file, "subject")[0] == "Due 2027-02-28: GBP 900.00 to Acme (rent)"
@@ -62,21 +46,25 @@ test "a reminder says what to pay, when, and who asked for it" {
 }
 
 test "the orders' reminders are merged by date" {
-  file = written([monthly("late", 31), monthly("early", 1), monthly("tied", 28)])
+  file = written([
+    order_of(monthly(31), "late"),
+    order_of(monthly(1), "early"),
+    order_of(monthly(28), "tied"),
+  ])
   expect headers(file, order_header) == ["early", "late", "tied", "early", "tied", "late"]
 }
 
 test "a Message-ID is unique, and changes only with its reminder" {
-  ids = headers(written([monthly("a", 1), monthly("b", 1)]), "message-id")
+  ids = headers(written([order_of(monthly(1), "a"), order_of(monthly(1), "b")]), "message-id")
   expect Set.of(ids).size == 4
-  expect headers(written([monthly("a", 1)]), "message-id") == [ids[0], ids[2]]
-  expect headers(written([monthly("a", 1, amount: "5")]), "message-id")[0] != ids[0]
+  expect headers(written([order_of(monthly(1), "a")]), "message-id") == [ids[0], ids[2]]
+  expect headers(written([order_of(monthly(1), "a", amount: "5")]), "message-id")[0] != ids[0]
 }
 
 test "a reminder shows on its due date in any time zone" {
   rule = each("UTC0", "LINT-14", "SST11", "NZST-12NZDT,M9.5.0,M4.1.0/3", "GMT0BST,M3.5.0/1,M10.5.0")
   office = zone.parse_posix(rule) else panic("valid")
-  shown = headers(written([monthly("rent", 28)], office), "date").map(header => {
+  shown = headers(written([order_of(monthly(28))], office), "date").map(header => {
     office.to_local(zone.parse_email_date(header)?.moment() else panic("valid")).date
   })
 
@@ -86,7 +74,7 @@ test "a reminder shows on its due date in any time zone" {
 fn check_name(text: Str) {
   found = instructions.parse("Cancel order: {text}") catch _ { return }
   name = found[0].reference
-  file = written([monthly(name, 1, payee: name)])
+  file = written([order_of(monthly(1), name, payee: name)])
   expect headers(file, order_header) == [name, name]
   expect headers(file, "subject")[0] == "Due 2027-02-01: GBP 900.00 to {name} ({name})"
 }
@@ -103,7 +91,7 @@ fn holds_only_reminders(file: [u8]) -> Bool {
 }
 
 test "wherever other mail or a note lands in the file, it isn't taken for a reminder" {
-  file = written([monthly("rent", 31, amount: each("GBP 900", "£900"))])
+  file = written([order_of(monthly(31), amount: each("GBP 900", "£900"))])
   email = saved_email("9 Jan 2027 09:00 +0000", "Paid today.", each("", "{order_header}: rent\n"))
   other = each(email, email.cut('\n').1 else "", "\n\nPaid today.\n")
   for at in 0..=file.size {
@@ -113,13 +101,7 @@ test "wherever other mail or a note lands in the file, it isn't taken for a remi
 }
 
 fn check_recognized(name: Str, sender: Str) {
-  start = day("2027-01-01")
-  terms = orders.Terms {
-    ..monthly(name, 31, payee: name).terms_on(start),
-    source: orders.Source { sender, sent: start },
-  }
-
-  file = written([Order(name, start, terms)]).utf8_lossy()
+  file = written([order_of(monthly(31), name, payee: name, sender: sender)]).utf8_lossy()
   marked = file.replace("\nSubject:", "\nStatus: RO\nX-Mozilla-Status: 0001\nSubject:")
   for kept in [file, marked, marked.replace("\n", "\r\n"), "{file}\n", file.trim_suffix("\n")] {
     expect holds_only_reminders(kept)
@@ -138,7 +120,7 @@ test "a reminder with awkward names is recognized" {
 }
 
 test "a month that kept its old date says so" {
-  var order = monthly("gas", 20)
+  var order = order_of(monthly(20), "gas")
   effective = day("2027-02-10")
   terms = order.terms_on(effective)
   schedule = terms.schedule.moved_to(5, effective)
@@ -156,7 +138,7 @@ fn first_text(file: [u8]) -> Text {
 }
 
 test "with notice, a reminder comes early and gives the pay-by day" {
-  file = written([monthly("rent", 31)], policy: Policy { notice: 2 })
+  file = written([order_of(monthly(31))], policy: Policy { notice: 2 })
   expect holds_only_reminders(file)
   expect headers(file, "subject")[0] == "Due 2027-02-28: GBP 900.00 to Acme (rent)"
   expect zone.parse_email_date(headers(file, "date")[0])?.moment()
@@ -179,7 +161,7 @@ test "with notice, a reminder comes early and gives the pay-by day" {
 }
 
 test "payments of one order that share a reminder date go in one message" {
-  var order = monthly("rent", 1)
+  var order = order_of(monthly(1))
   source = orders.Source { sender: "bob@example.com", sent: day("2027-01-05") }
   order.amend(orders.Amendment {
     effective: day("2027-03-01"),
@@ -189,7 +171,7 @@ test "payments of one order that share a reminder date go in one message" {
   })
 
   policy = Policy { workdays: Workdays.parse("2027-02-02 to 2027-03-01"), notice: 1 }
-  file = written([order, monthly("gas", 2)], policy: policy)
+  file = written([order, order_of(monthly(2), "gas")], policy: policy)
   expect holds_only_reminders(file)
   expect headers(file, "subject") == [
     "Due 2027-02-01: GBP 900.00 to Acme (rent) and 1 more",
@@ -235,13 +217,13 @@ test "a reminder whose date changes gets a new Message-ID, even if its pay-by da
   ]
 
   ids = policies.map(
-    policy => headers(written([monthly("rent", 28)], policy: policy), "message-id")[0]
+    policy => headers(written([order_of(monthly(28))], policy: policy), "message-id")[0]
   )
   expect Set.of(ids).size == policies.size
 }
 
 fn rent_with_extra(date: Str) -> Order {
-  var order = monthly("rent", 31)
+  var order = order_of(monthly(31))
   order.add_extra(Extra { amount: money("GBP 200"), date: day(date) })
   order
 }

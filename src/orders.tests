@@ -1,14 +1,10 @@
-import ./helpers { day, money }
+import ./helpers { day, money, monthly, order_of }
 
 fn source() -> Source {
   Source { sender: "ann@example.com", sent: day("2026-12-01") }
 }
 
-fn rent() -> Order {
-  start = day("2027-01-01")
-  schedule = Schedule { start, rhythm: :months(1, 31) }
-  Order("rent", start, Terms { payee: "Acme", amount: money("900"), schedule, source: source() })
-}
+fn rent() -> Order { order_of(monthly(31), amount: "900") }
 
 fn due(order: Order, first: Str = "2026-01-01", last: Str = "2027-04-30") -> Text {
   payments = order.payments(Horizon { first: day(first), last: day(last) })
