@@ -7,15 +7,11 @@ import ./emails
 import ./helpers { folder_data, quoted, saved_email }
 
 fn office_mail() -> Text {
-  rent = "New order: rent\nPayee: Acme Lettings\nAmount: £1,250\nSchedule: monthly on the 31st"
   paper = "New order: paper\nPayee: Quire Ltd\nAmount: £80.5\nSchedule: every second Friday"
   cover = "New order: cover\nPayee: Safe Co\nAmount: £300\nSchedule: quarterly from 2027-06-01"
-  saved_email("4 Jan 2027 09:00 +0000", "{rent}\n\n{paper}\n\n{cover}")
-    + saved_email(
-      "5 Jan 2027 09:00 +0000",
-      "Change order: rent\nAmount: £1,300\nEffective: 2027-03-01",
-    )
-    + saved_email("6 Jan 2027 09:00 +0000", "Cancel order: paper\nEffective: 2027-01-22")
+  sent_on(4, "{rent()}{paper}\n\n{cover}")
+    + sent_on(5, change("rent", "Amount: GBP 1,300", "2027-03-01"))
+    + sent_on(6, "Cancel order: paper\nEffective: 2027-01-22")
 }
 
 fn with_tool(scene: fn()) {
@@ -29,18 +25,22 @@ fn refusal(exit_code: Int, message: Str) -> CommandResult {
 
 const january = "in -o out --from 2027-01-01 --until 2027-01-31"
 const february = "in -o out --from 2027-02-01 --until 2027-02-28"
+const march = "in -o out --from 2027-03-01 --until 2027-03-31"
+const january_to_april = "in -o out --from 2027-01-07 --until 2027-04-30"
+const february_to_april = "in -o out --from 2027-02-01 --until 2027-04-30"
+const march_to_april = "in -o out --from 2027-03-01 --until 2027-04-30"
 
 const office_table = """
   Payments due from 2027-01-01 to 2027-03-31
 
-  Order  Date                     Amount  Payee
+  Order  Date                        Amount  Payee
 
-  rent   2027-01-31 Sun        £1,250.00  Acme Lettings
-  rent   2027-02-28 Sun        £1,250.00  Acme Lettings
-  rent   2027-03-31 Wed        £1,300.00  Acme Lettings
+  rent   2027-01-31 Sun        GBP 1,250.00  Acme
+  rent   2027-02-28 Sun        GBP 1,250.00  Acme
+  rent   2027-03-31 Wed        GBP 1,300.00  Acme
 
-  paper  2027-01-08 Fri           £80.50  Quire Ltd
-  paper  2027-01-22 Fri           £80.50  Quire Ltd
+  paper  2027-01-08 Fri              £80.50  Quire Ltd
+  paper  2027-01-22 Fri              £80.50  Quire Ltd
   paper  2027-01-22 cancelled
 
   cover  nothing due
@@ -88,10 +88,7 @@ test "an email that can't be used exits with 1, and leaves the reminders alone" 
   with_tool(() => {
     expect run_command(january).exit_code == 0
     before = read_file("out")
-    write_file(
-      "in",
-      office_mail() + saved_email("7 Jan 2027 09:00 +0000", "Cancel order: rent\nEffective: soon"),
-    )
+    write_file("in", office_mail() + sent_on(7, "Cancel order: rent\nEffective: soon"))
     expect run_command("in -o out") == CommandResult {
       exit_code: 1,
       stderr: """
@@ -116,7 +113,7 @@ test "a paragraph that's nearly an instruction stops the run, even after a good 
       "From: 2027-03-01\nTo: 2027-06-01\n\nCancel order: rent",
     ] {
       body = "Change order: cover\nAmount: £310\n{rest}"
-      write_file("in", office_mail() + saved_email("7 Jan 2027 09:00 +0000", body))
+      write_file("in", office_mail() + sent_on(7, body))
       result = run_command(january)
       expect result.exit_code == 1 and result.stdout == "" and read_file("out") is none
       line = rest.trim().lines()[0]
@@ -133,12 +130,12 @@ fn saved_subjects() -> List<Text> {
 test "each run replaces the last run's reminders" with scenarios {
   with_tool(() => {
     expect run_command(february).exit_code == 0
-    expect saved_subjects() == ["Due 2027-02-28: £1,250.00 to Acme Lettings (rent)"]
+    expect saved_subjects() == ["Due 2027-02-28: GBP 1,250.00 to Acme (rent)"]
     expect run_command(january).exit_code == 0
     expect saved_subjects() == [
       "Due 2027-01-08: £80.50 to Quire Ltd (paper)",
       "Due 2027-01-22: £80.50 to Quire Ltd (paper)",
-      "Due 2027-01-31: £1,250.00 to Acme Lettings (rent)",
+      "Due 2027-01-31: GBP 1,250.00 to Acme (rent)",
     ]
   })
 }
@@ -165,7 +162,7 @@ test "a reply to a reminder, or a forwarded one, counts as other mail" with scen
     reminders = read_file("out") else panic("the reminders were saved")
     reminder = mbox.parse(reminders)[0].bytes.utf8_lossy()
     for headers in ["", "Content-Type: message/rfc822\n", "X-Status: D\n"] {
-      other = saved_email("9 Jan 2027 09:00 +0000", reminder, headers)
+      other = sent_on(9, reminder, headers)
       for contents in [other + reminders, reminders + other + reminders] {
         write_file("out", contents)
         expect run_command(january)
@@ -212,7 +209,7 @@ test "mail that was added to the reminders without a proper separator isn't dest
 // Another program adds an email to the reminders just before the run's nth file operation. Returns
 // whether it survived, or none if the run ended first.
 fn survives_delivery(command: Str, operation: Int, reminders: Str) -> Bool? {
-  email = saved_email("9 Jan 2027 09:00 +0000", "Paid today.")
+  email = sent_on(9, "Paid today.")
   write_file("out", reminders)
   (_, delivery) = sim.pause_at_file_operation(
     operation,
@@ -247,7 +244,7 @@ test "a folder's own data may be replaced, and an email with a header like it ma
   with_tool(() => {
     write_file("out", folder_data)
     expect run_command(january).exit_code == 0
-    write_file("out", saved_email("9 Jan 2027 09:00 +0000", "Paid today.", "X-IMAP: 1 2\n"))
+    write_file("out", sent_on(9, "Paid today.", "X-IMAP: 1 2\n"))
     expect run_command(january).exit_code == 3
   })
 }
@@ -261,10 +258,11 @@ fn change(name: Str, field: Str, effective: Str) -> Text {
   "Change order: {name}\n{field}\nEffective: {effective}\n\n"
 }
 
-fn rent_and_gas() -> Text {
-  new_order("rent", "Acme", "1,250", "monthly on the 31st")
-    + new_order("gas", "Flame", "90", "monthly on the 5th")
+fn rent(schedule: Str = "monthly on the 31st") -> Text {
+  new_order("rent", "Acme", "1,250", schedule)
 }
+
+fn gas() -> Text { new_order("gas", "Flame", "90", "monthly on the 5th") }
 
 fn rent_rise() -> Text { change("rent", "Amount: GBP 1,300", "2027-04-01") }
 
@@ -272,9 +270,10 @@ fn sent_on(january_day: Int, body: Str, headers: Str = "") -> Text {
   saved_email("{january_day} Jan 2027 09:00 +0000", body, headers)
 }
 
-fn run_until_may(saved: [Text], first: Str = "2027-01-07") -> CommandResult {
+// Saves the emails as the file `in`, and runs the command.
+fn run_on(saved: [Text], command: Str) -> CommandResult {
   write_file("in", saved.join(""))
-  run_command("in -o out --from {first} --until 2027-04-30")
+  run_command(command)
 }
 
 fn is_refused_for(result: CommandResult, words: Str) -> Bool {
@@ -298,8 +297,8 @@ test "a forwarded cancellation that no email gives stops the run" with scenarios
     Effective: 2027-02-10
     """
   with_tool(() => {
-    result = run_until_may([sent_on(4, rent_and_gas()), sent_on(5, rent_rise() + forwarded)])
-    expect is_refused_for(result, "gas")
+    saved = [sent_on(4, rent() + gas()), sent_on(5, rent_rise() + forwarded)]
+    expect is_refused_for(run_on(saved, january_to_april), "gas")
   })
 }
 
@@ -319,17 +318,17 @@ test "an attached change that differs from the saved one stops the run" with sce
     {change("gas", "Amount: GBP 99", "2027-03-01")}--b--
     """
   with_tool(() => {
-    result = run_until_may([
-      sent_on(4, rent_and_gas()),
+    saved = [
+      sent_on(4, rent() + gas()),
       sent_on(5, change("gas", "Amount: GBP 95", "2027-03-01")),
       sent_on(6, parts, "Content-Type: multipart/mixed; boundary=b\n"),
-    ])
-    expect is_refused_for(result, "gas")
+    ]
+    expect is_refused_for(run_on(saved, january_to_april), "gas")
   })
 }
 
 test "a reply may quote a saved email, and the mistake that it corrects" with scenarios {
-  earlier = change("rent", "Amount: GBP 1,30", "2027-04-01") + quoted(rent_and_gas())
+  earlier = change("rent", "Amount: GBP 1,30", "2027-04-01") + quoted(rent() + gas())
   reply = "{rent_rise()}On Tue, 5 Jan 2027 at 09:00, Pat <pat@office.example> wrote:\n"
   printed = """
     Payments due from 2027-01-07 to 2027-04-30
@@ -347,13 +346,13 @@ test "a reply may quote a saved email, and the mistake that it corrects" with sc
 
     """
   with_tool(() => {
-    expect run_until_may([sent_on(4, rent_and_gas()), sent_on(6, reply + quoted(earlier))])
-      == CommandResult { stdout: printed }
+    saved = [sent_on(4, rent() + gas()), sent_on(6, reply + quoted(earlier))]
+    expect run_on(saved, january_to_april) == CommandResult { stdout: printed }
   })
 }
 
 test "moving the day neither doubles a month nor drops one" with scenarios {
-  opened = new_order("rent", "Acme", "1,250", "monthly on the 1st")
+  opened = rent("monthly on the 1st")
     + new_order("gas", "Flame", "90", "monthly on the 20th")
     + new_order("phone", "Ring", "40", "monthly on the 10th")
     + new_order("cover", "Safe", "312", "quarterly on the 15th")
@@ -379,7 +378,7 @@ test "moving the day neither doubles a month nor drops one" with scenarios {
 
     """
   with_tool(() => {
-    expect run_until_may([sent_on(4, opened), sent_on(5, moved)], "2027-03-01")
+    expect run_on([sent_on(4, opened), sent_on(5, moved)], march_to_april)
       == CommandResult { stdout: printed }
   })
 }
@@ -387,7 +386,7 @@ test "moving the day neither doubles a month nor drops one" with scenarios {
 test "a new frequency keeps the day, unless it says from" with scenarios {
   opened = new_order("cover", "Safe", "312", "quarterly on the 31st")
     + new_order("paper", "Quire", "80", "every Friday")
-    + new_order("rent", "Acme", "1,250", "monthly on the 1st")
+    + rent("monthly on the 1st")
   changed = change("cover", "Schedule: monthly", "2027-03-10")
     + change("paper", "Schedule: fortnightly", "2027-03-10")
     + change("rent", "Schedule: monthly from 2027-03-15", "2027-03-10")
@@ -411,7 +410,7 @@ test "a new frequency keeps the day, unless it says from" with scenarios {
 
     """
   with_tool(() => {
-    expect run_until_may([sent_on(4, opened), sent_on(5, changed)], "2027-03-01")
+    expect run_on([sent_on(4, opened), sent_on(5, changed)], march_to_april)
       == CommandResult { stdout: printed }
   })
 }
@@ -439,8 +438,8 @@ test "a planned change that a later email replaced is noted" with scenarios {
 
     """
   with_tool(() => {
-    saved = [sent_on(4, rent_and_gas()), sent_on(5, rent_rise() + gas_rise), sent_on(6, later)]
-    expect run_until_may(saved) == CommandResult { stdout: printed }
+    saved = [sent_on(4, rent() + gas()), sent_on(5, rent_rise() + gas_rise), sent_on(6, later)]
+    expect run_on(saved, january_to_april) == CommandResult { stdout: printed }
   })
 }
 
@@ -459,32 +458,21 @@ test "soft hyphens don't hide a heading, among mail that was discarded" with sce
 
     """
   with_tool(() => {
-    expect run_until_may([
-      sent_on(3, rent_and_gas(), "X-Gmail-Labels: Inbox,Trash collection\n"),
+    saved = [
+      sent_on(3, rent() + gas(), "X-Gmail-Labels: Inbox,Trash collection\n"),
       sent_on(4, "Cancel order: rent", "X-Gmail-Labels: Opened,Trash\n"),
       sent_on(5, change("rent", "Amount: GBP 5", "2027-02-01"), "X-Gmail-Labels: Drafts\n"),
       sent_on(6, "{rent_rise()}Can\u{ad}cel or\u{ad}der: gas"),
-    ]) == CommandResult { stdout: printed }
+    ]
+    expect run_on(saved, january_to_april) == CommandResult { stdout: printed }
   })
 }
 
 test "a cancellation with a mistyped year stops the run" with scenarios {
   with_tool(() => {
-    result = run_until_may([
-      sent_on(4, new_order("rent", "Acme", "1,250", "monthly on the 31st")),
-      sent_on(5, "Cancel order: rent\nEffective: 2207-02-10"),
-    ])
-    expect is_refused_for(result, "2207-02-10")
+    saved = [sent_on(4, rent()), sent_on(5, "Cancel order: rent\nEffective: 2207-02-10")]
+    expect is_refused_for(run_on(saved, january_to_april), "2207-02-10")
   })
-}
-
-fn run_with(options: Str, saved: [Text]) -> CommandResult {
-  write_file("in", saved.join(""))
-  run_command("in -o out {options}")
-}
-
-fn rent() -> Text {
-  new_order("rent", "Acme Lettings", "1,250.00", "monthly on the 31st")
 }
 
 test "the office's notice adds a Remind column" with scenarios {
@@ -493,13 +481,13 @@ test "the office's notice adds a Remind column" with scenarios {
 
     Order  Date            Remind                Amount  Payee
 
-    rent   2027-01-31 Sun  2027-01-27 Wed  GBP 1,250.00  Acme Lettings
-    rent   2027-02-28 Sun  2027-02-24 Wed  GBP 1,250.00  Acme Lettings
-    rent   2027-03-31 Wed  2027-03-29 Mon  GBP 1,250.00  Acme Lettings
+    rent   2027-01-31 Sun  2027-01-27 Wed  GBP 1,250.00  Acme
+    rent   2027-02-28 Sun  2027-02-24 Wed  GBP 1,250.00  Acme
+    rent   2027-03-31 Wed  2027-03-29 Mon  GBP 1,250.00  Acme
 
     """
   with_tool(() => {
-    expect run_with("--from 2027-01-07 --until 2027-03-31 --notice 2", [sent_on(1, rent())])
+    expect run_on([sent_on(1, rent())], "in -o out --from 2027-01-07 --until 2027-03-31 --notice 2")
       == CommandResult { stdout: printed }
 
     // There's no such column when nothing is listed.
@@ -522,11 +510,11 @@ test "a payment is listed from its due date, and until its reminder's" with scen
 
     water  nothing due
 
-    rent   2027-02-28 Sun  2027-02-23 Tue  GBP 1,250.00  Acme Lettings
+    rent   2027-02-28 Sun  2027-02-23 Tue  GBP 1,250.00  Acme
 
     """
   with_tool(() => {
-    expect run_with("--from 2027-02-01 --until 2027-02-26 --notice 3", [sent_on(1, opened)])
+    expect run_on([sent_on(1, opened)], "in -o out --from 2027-02-01 --until 2027-02-26 --notice 3")
       == CommandResult { stdout: printed }
   })
 }
@@ -545,8 +533,8 @@ test "over Christmas, two payments share a reminder and keep their own rows" wit
     """
   with_tool(() => {
     write_file("closed", "2027-12-24 to 2028-01-03\n2027-12-27\n")
-    options = "--from 2027-12-13 --until 2027-12-31 --notice 1 --closed closed"
-    expect run_with(options, [sent_on(1, cleaner)]) == CommandResult { stdout: printed }
+    command = "in -o out --from 2027-12-13 --until 2027-12-31 --notice 1 --closed closed"
+    expect run_on([sent_on(1, cleaner)], command) == CommandResult { stdout: printed }
     expect saved_subjects() == [
       "Due 2027-12-17: GBP 90.00 to Spick & Span (cleaner)",
       "Due 2027-12-24: GBP 90.00 to Spick & Span (cleaner) and 1 more",
@@ -586,7 +574,7 @@ test "a bad notice or file of closed days exits with 2, and writes nothing" with
       == refusal(2, "closed: line 2: this makes over 60 days in a row without a working day")
 
     ancient = saved_email("1 Jan 0000 09:00 +0000", rent().replace("2027", "0000"))
-    expect run_with("--from 0000-01-01 --notice 30", [ancient])
+    expect run_on([ancient], "in -o out --from 0000-01-01 --notice 30")
       == refusal(2, "the reminder for 0000-01-31 would be dated before the year 0")
     expect read_file("out") is none
   })
@@ -604,8 +592,8 @@ test "an order's own notice overrides the office's" with scenarios {
 
     Order  Date            Remind                Amount  Payee
 
-    rent   2027-03-31 Wed  2027-03-24 Wed  GBP 1,250.00  Acme Lettings
-    rent   2027-04-30 Fri  2027-04-27 Tue  GBP 1,250.00  Acme Lettings
+    rent   2027-03-31 Wed  2027-03-24 Wed  GBP 1,250.00  Acme
+    rent   2027-04-30 Fri  2027-04-27 Tue  GBP 1,250.00  Acme
 
     gas    2027-03-29 Mon  2027-03-25 Thu     GBP 50.00  Flame
     gas    2027-04-29 Thu  2027-04-29 Thu     GBP 50.00  Flame
@@ -613,14 +601,13 @@ test "an order's own notice overrides the office's" with scenarios {
     """
   with_tool(() => {
     write_file("closed", "# Bank holidays\n2027-03-29  # Easter Monday\n\n2027-03-26\n")
-    expect run_with("--from 2027-03-01 --until 2027-04-30 --closed closed", [sent_on(1, opened)])
-      == CommandResult { stdout: printed }
+    saved = [sent_on(1, opened)]
+    expect run_on(saved, "{march_to_april} --closed closed") == CommandResult { stdout: printed }
   })
 }
 
 test "a payment takes the terms and the notice of its due date" with scenarios {
-  opened = new_order("rent", "Acme Lettings", "1,250.00", "monthly on the 1st")
-    + new_order("gas", "Flame", "50.00", "monthly on the 1st")
+  opened = rent("monthly on the 1st") + new_order("gas", "Flame", "50.00", "monthly on the 1st")
   saved = [
     sent_on(1, opened),
     sent_on(
@@ -641,11 +628,11 @@ test "a payment takes the terms and the notice of its due date" with scenarios {
 
     Order  Date                  Remind                Amount  Payee
 
-    rent   2027-02-01 Mon        2027-01-27 Wed  GBP 1,250.00  Acme Lettings
-    rent   2027-03-01 Mon        2027-02-24 Wed  GBP 1,300.00  Acme Lettings
-    rent   2027-04-01 Thu        2027-03-25 Thu  GBP 1,300.00  Acme Lettings
-    rent   2027-05-01 Sat        2027-04-23 Fri  GBP 1,300.00  Acme Lettings
-    rent   2027-06-01 Tue        2027-05-27 Thu  GBP 1,300.00  Acme Lettings
+    rent   2027-02-01 Mon        2027-01-27 Wed  GBP 1,250.00  Acme
+    rent   2027-03-01 Mon        2027-02-24 Wed  GBP 1,300.00  Acme
+    rent   2027-04-01 Thu        2027-03-25 Thu  GBP 1,300.00  Acme
+    rent   2027-05-01 Sat        2027-04-23 Fri  GBP 1,300.00  Acme
+    rent   2027-06-01 Tue        2027-05-27 Thu  GBP 1,300.00  Acme
 
     gas    2027-02-01 Mon        2027-01-27 Wed     GBP 50.00  Flame
     gas    2027-02-28 cancelled
@@ -654,7 +641,7 @@ test "a payment takes the terms and the notice of its due date" with scenarios {
 
     """
   with_tool(() => {
-    expect run_with("--from 2027-02-01 --until 2027-06-01 --notice 3", saved)
+    expect run_on(saved, "in -o out --from 2027-02-01 --until 2027-06-01 --notice 3")
       == CommandResult { stdout: printed }
   })
 }
@@ -664,8 +651,8 @@ test "a longer notice may remind of a later payment first, or along with an earl
   opened = new_order("paper", "Quire", "80", "every Friday")
   longer = change("paper", "Notice: 15 working days", "2027-02-20")
   with_tool(() => {
-    expect run_with("--from 2027-02-01 --until 2027-02-12", [sent_on(1, opened + longer)]).exit_code
-      == 0
+    saved = [sent_on(1, opened + longer)]
+    expect run_on(saved, "in -o out --from 2027-02-01 --until 2027-02-12").exit_code == 0
     expect saved_subjects() == [
       "Due 2027-02-05: GBP 80.00 to Quire (paper) and 1 more",
       "Due 2027-02-12: GBP 80.00 to Quire (paper) and 1 more",
@@ -680,21 +667,15 @@ test "changes of notice are held to date order, and copies of them to their valu
   three_days = change("rent", "Notice: 3 working days", "2027-03-01")
   with_tool(() => {
     earlier = change("rent", "Notice: default", "2027-02-01")
-    expect is_refused_for(
-      run_until_may([sent_on(4, rent_and_gas() + three_days + earlier)]),
-      "undoes",
-    )
+    out_of_order = sent_on(4, rent() + gas() + three_days + earlier)
+    expect is_refused_for(run_on([out_of_order], january_to_april), "undoes")
 
-    saved = sent_on(4, rent_and_gas() + three_days)
-    reply = change("gas", "Amount: GBP 95", "2027-03-01") + quoted(three_days)
-    expect is_refused_for(
-      run_until_may([saved, sent_on(5, reply.replace("3 working", "4 working"))]),
-      "rent",
-    )
-    expect run_until_may([
-      saved,
-      sent_on(5, reply.replace("working days", "WORKING DAY")),
-    ]).exit_code == 0
+    saved = sent_on(4, rent() + gas() + three_days)
+    reply = sent_on(5, change("gas", "Amount: GBP 95", "2027-03-01") + quoted(three_days))
+    other_value = reply.replace("3 working", "4 working")
+    expect is_refused_for(run_on([saved, other_value], january_to_april), "rent")
+    same_value = reply.replace("working days", "WORKING DAY")
+    expect run_on([saved, same_value], january_to_april).exit_code == 0
   })
 }
 
@@ -716,16 +697,16 @@ test "a notice outside an instruction stops the run, and a footer doesn't" with 
 
     Order  Date            Remind                Amount  Payee
 
-    rent   2027-02-28 Sun  2027-02-25 Thu  GBP 1,250.00  Acme Lettings
+    rent   2027-02-28 Sun  2027-02-25 Thu  GBP 1,250.00  Acme
 
     gas    2027-02-20 Sat  2027-02-20 Sat     GBP 50.00  Flame
 
     """
   with_tool(() => {
     stray = sent_on(1, "{rent()}Notice: 3 working days")
-    expect is_refused_for(run_with("--from 2027-01-07 --until 2027-03-31", [stray]), "Notice")
-    expect run_with("--from 2027-02-01 --until 2027-02-28", [sent_on(1, opened + footer)])
-      == CommandResult { stdout: printed }
+    result = run_on([stray], "in -o out --from 2027-01-07 --until 2027-03-31")
+    expect is_refused_for(result, "Notice")
+    expect run_on([sent_on(1, opened + footer)], february) == CommandResult { stdout: printed }
   })
 }
 
@@ -739,14 +720,14 @@ test "an extra has a row among its order's others" with scenarios {
 
     Order  Date                  Amount  Payee
 
-    rent   2027-02-28 Sun  GBP 1,250.00  Acme Lettings
-    rent   2027-03-15 Mon    GBP 200.00  Acme Lettings (extra)
-    rent   2027-03-31 Wed  GBP 1,250.00  Acme Lettings
-    rent   2027-04-30 Fri  GBP 1,250.00  Acme Lettings
+    rent   2027-02-28 Sun  GBP 1,250.00  Acme
+    rent   2027-03-15 Mon    GBP 200.00  Acme (extra)
+    rent   2027-03-31 Wed  GBP 1,250.00  Acme
+    rent   2027-04-30 Fri  GBP 1,250.00  Acme
 
     """
   with_tool(() => {
-    expect run_until_may([sent_on(4, rent()), sent_on(5, service_charge())], "2027-02-01")
+    expect run_on([sent_on(4, rent()), sent_on(5, service_charge())], february_to_april)
       == CommandResult { stdout: printed }
   })
 }
@@ -767,22 +748,22 @@ test "extras add up in any order, go to that day's payee, and are never replaced
 
     Order  Date                  Amount  Payee
 
-    rent   2027-02-10 Wed    GBP 200.00  Acme Lettings (extra)
-    rent   2027-02-28 Sun  GBP 1,250.00  Acme Lettings
-    rent   2027-03-31 Wed  GBP 1,300.00  Acme Lettings
+    rent   2027-02-10 Wed    GBP 200.00  Acme (extra)
+    rent   2027-02-28 Sun  GBP 1,250.00  Acme
+    rent   2027-03-31 Wed  GBP 1,300.00  Acme
     rent   2027-04-01 Thu  GBP 2,000.00  Birch Estates (extra)
     rent   2027-04-12 Mon     GBP 75.50  Birch Estates (extra)
     rent   2027-04-30 Fri  GBP 1,300.00  Birch Estates
 
     """
   with_tool(() => {
-    expect run_until_may(saved, "2027-02-01") == CommandResult { stdout: printed }
+    expect run_on(saved, february_to_april) == CommandResult { stdout: printed }
   })
 }
 
 test "an extra takes the notice of its due date" with scenarios {
   saved = [
-    sent_on(4, new_order("rent", "Acme Lettings", "1,250.00", "monthly on the 15th")),
+    sent_on(4, rent("monthly on the 15th")),
     sent_on(
       5,
       extra("rent", "GBP 200.00 on 2027-03-28") + extra("rent", "GBP 40.00 on 2027-03-30"),
@@ -795,14 +776,14 @@ test "an extra takes the notice of its due date" with scenarios {
 
     Order  Date            Remind                Amount  Payee
 
-    rent   2027-03-15 Mon  2027-03-12 Fri  GBP 1,250.00  Acme Lettings
-    rent   2027-03-28 Sun  2027-03-22 Mon    GBP 200.00  Acme Lettings (extra)
+    rent   2027-03-15 Mon  2027-03-12 Fri  GBP 1,250.00  Acme
+    rent   2027-03-28 Sun  2027-03-22 Mon    GBP 200.00  Acme (extra)
 
     """
   with_tool(() => {
     write_file("closed", "2027-03-26\n2027-03-29\n")
-    expect run_with("--from 2027-03-01 --until 2027-03-22 --notice 1 --closed closed", saved)
-      == CommandResult { stdout: printed }
+    command = "in -o out --from 2027-03-01 --until 2027-03-22 --notice 1 --closed closed"
+    expect run_on(saved, command) == CommandResult { stdout: printed }
   })
 }
 
@@ -832,8 +813,7 @@ test "an extra counts once, though it's saved twice and quoted" with scenarios {
 
     """
   with_tool(() => {
-    expect run_with("--from 2027-03-01 --until 2027-03-31", saved)
-      == CommandResult { stdout: printed }
+    expect run_on(saved, march) == CommandResult { stdout: printed }
   })
 }
 
@@ -842,7 +822,7 @@ test "a copy of an extra with another date or amount stops the run" with scenari
     for value in ["GBP 200.00 on 2027-03-16", "GBP 200.01 on 2027-03-15"] {
       reply = new_order("paper", "Quire", "80.50", "weekly") + quoted(extra("rent", value))
       saved = [sent_on(4, rent()), sent_on(5, service_charge()), sent_on(6, reply)]
-      expect is_refused_for(run_until_may(saved, "2027-02-01"), "email 3")
+      expect is_refused_for(run_on(saved, february_to_april), "email 3")
     }
   })
 }
@@ -853,7 +833,7 @@ test "an extra with no date, or one before its change's, stops the run" with sce
       extra("rent", "GBP 200.00"),
       change("rent", "Extra: GBP 200.00 on 2027-03-15", "2027-03-16"),
     ] {
-      result = run_until_may([sent_on(4, rent()), sent_on(5, body)], "2027-02-01")
+      result = run_on([sent_on(4, rent()), sent_on(5, body)], february_to_april)
       expect is_refused_for(result, "email 2")
     }
   })
@@ -862,7 +842,7 @@ test "an extra with no date, or one before its change's, stops the run" with sce
 test "an extra outside an instruction stops the run" with scenarios {
   stray = "Change order: rent\nAmount: GBP 1,300.00\n\nExtra: GBP 200.00 on 2027-03-15"
   with_tool(() => {
-    result = run_until_may([sent_on(4, rent()), sent_on(5, stray)], "2027-02-01")
+    result = run_on([sent_on(4, rent()), sent_on(5, stray)], february_to_april)
     expect is_refused_for(result, "email 2")
   })
 }
@@ -871,17 +851,9 @@ test "a reply may correct an extra whose email was deleted" with scenarios {
   reply = extra("rent", "GBP 250.00 on 2027-03-15") + quoted(service_charge())
   saved = [sent_on(4, rent()), sent_on(5, service_charge(), "X-Status: D\n"), sent_on(6, reply)]
   with_tool(() => {
-    expect run_with("--from 2027-03-01 --until 2027-03-30", saved).exit_code == 0
-    expect saved_subjects() == ["Due 2027-03-15: GBP 250.00 to Acme Lettings (rent)"]
+    expect run_on(saved, "in -o out --from 2027-03-01 --until 2027-03-30").exit_code == 0
+    expect saved_subjects() == ["Due 2027-03-15: GBP 250.00 to Acme (rent)"]
   })
-}
-
-fn plain_rent() -> Text {
-  sent_on(4, new_order("rent", "Acme", "1,250", "monthly on the 31st"))
-}
-
-fn run_in_march(saved: [Text]) -> CommandResult {
-  run_with("--from 2027-03-01 --until 2027-03-31", [plain_rent()] + saved)
 }
 
 test "a quoted extra isn't corrected by a new amount, or by a different extra" with scenarios {
@@ -890,12 +862,14 @@ test "a quoted extra isn't corrected by a new amount, or by a different extra" w
     extra("rent", "GBP 35.00 on 2027-03-22"),
   )
   with_tool(() => {
-    expect is_refused_for(run_in_march([sent_on(6, own + quoted(service_charge()))]), "\"rent\"")
+    saved = [sent_on(4, rent()), sent_on(6, own + quoted(service_charge()))]
+    expect is_refused_for(run_on(saved, march), "\"rent\"")
   })
 }
 
 test "a reply may correct an extra's amount or its date, or a mistyped amount" with scenarios {
   saved = [
+    sent_on(4, rent()),
     sent_on(5, extra("rent", "GBP 250.00 on 2027-03-15") + quoted(service_charge())),
     sent_on(
       6,
@@ -919,7 +893,7 @@ test "a reply may correct an extra's amount or its date, or a mistyped amount" w
 
     """
   with_tool(() => {
-    expect run_in_march(saved) == CommandResult { stdout: printed }
+    expect run_on(saved, march) == CommandResult { stdout: printed }
   })
 }
 
@@ -927,6 +901,7 @@ test "an extra that's saved twice counts once, though its From or its Date diffe
   id = "Message-ID: <1@example.com>\n"
   small = extra("rent", "GBP 10.00 on 2027-03-24")
   saved = [
+    sent_on(4, rent()),
     sent_on(5, service_charge(), id),
     saved_email("5 Jan 2027 09:00:01 +0000", service_charge(), id)
       .replace("Ann <ann@", "Ann via Accounts <accounts@"),
@@ -949,7 +924,7 @@ test "an extra that's saved twice counts once, though its From or its Date diffe
 
     """
   with_tool(() => {
-    expect run_in_march(saved) == CommandResult { stdout: printed }
+    expect run_on(saved, march) == CommandResult { stdout: printed }
   })
 }
 
@@ -962,7 +937,7 @@ fn inline_file_above(filed: Str, own: Str) -> Text {
 test "a file that's marked inline and comes first isn't acted on" with scenarios {
   with_tool(() => {
     email = inline_file_above("Cancel order: rent", "Should we send this? Not yet.")
-    expect is_refused_for(run_in_march([email]), "\"rent\"")
+    expect is_refused_for(run_on([sent_on(4, rent()), email], march), "\"rent\"")
   })
 }
 
@@ -977,10 +952,10 @@ test "an email that was joined to a folder's own data is neither destroyed nor p
 
     """
   with_tool(() => {
-    expect is_refused_for(run_in_march([joined]), "email 2")
+    expect is_refused_for(run_on([sent_on(4, rent()), joined], march), "email 2")
 
     write_file("out", joined)
-    expect run_in_march([])
+    expect run_on([sent_on(4, rent())], march)
       == refusal(3, "out holds something other than reminders, so it wasn't replaced")
     expect read_file("out") == joined
   })
@@ -1009,7 +984,7 @@ fn Kept.text(self) -> Text {
     :folder_message => folder_data
     :bare_folder_header => folder_data.cut_text("\n\n").0
     :a_reminder => {
-      expect run_in_march([]).exit_code == 0
+      expect run_on([sent_on(4, rent())], march).exit_code == 0
       read_file("out") else panic("the reminders were saved")
     }
   }
@@ -1025,8 +1000,8 @@ test "appended mail is never destroyed or passed over, whatever it's joined to a
     text = "{kept.text().trim_end()}{joint.text}{appended.text}"
     contents = if has_crlf { text.replace("\n", "\r\n") } else { text }
     write_file("out", contents)
-    expect run_in_march([]).exit_code == 3 and read_file("out") == contents
-    expect run_in_march([contents]).exit_code == 1
+    expect run_on([sent_on(4, rent())], march).exit_code == 3 and read_file("out") == contents
+    expect run_on([sent_on(4, rent()), contents], march).exit_code == 1
   })
 }
 
@@ -1037,11 +1012,12 @@ test "a folder's own message is one paragraph, however it's laid out" with scena
   message = "{header}\n\n{paragraph}{each("", "\n \n\n")}".replace("\n", ending)
   with_tool(() => {
     write_file("out", message)
-    expect run_in_march([message]).exit_code == 0
+    expect run_on([sent_on(4, rent()), message], march).exit_code == 0
 
     more = "{header}\n\nThis text is internal.\n\nCancel order: rent\n".replace("\n", ending)
     write_file("out", more)
-    expect run_in_march([]).exit_code == 3 and run_in_march([more]).exit_code == 1
+    expect run_on([sent_on(4, rent())], march).exit_code == 3
+      and run_on([sent_on(4, rent()), more], march).exit_code == 1
   })
 }
 
@@ -1050,19 +1026,20 @@ const flowed = "Content-Type: text/plain; charset=utf-8; format=flowed\n"
 test "a sentence that's wrapped just before a heading's words cancels nothing" with scenarios {
   body = "The landlord rang this morning, and asked us on no account to send \ncancel order: rent"
   with_tool(() => {
-    expect is_refused_for(run_in_march([sent_on(5, body, flowed)]), "send cancel order: rent")
+    saved = [sent_on(4, rent()), sent_on(5, body, flowed)]
+    expect is_refused_for(run_on(saved, march), "send cancel order: rent")
   })
 }
 
 test "a wrapped payee is read whole, beside a folder's data and an inline file" with scenarios {
   trustees = "Payee: The Trustees of the Acme Lettings and Property Management"
-  gas = new_order("gas", "Flame", "90", "monthly on the 5th")
   copied = quoted(change("rent", "{trustees} \nStaff Pension Scheme", "2027-03-20"))
   saved = [
+    sent_on(4, rent()),
     folder_data,
     sent_on(5, service_charge()),
     sent_on(6, change("rent", "{trustees} Staff \nPension Scheme", "2027-03-20"), flowed),
-    sent_on(7, gas + copied, flowed),
+    sent_on(7, gas() + copied, flowed),
     inline_file_above(service_charge(), change("gas", "Amount: GBP 95", "2027-03-01")),
   ]
 
@@ -1078,6 +1055,6 @@ test "a wrapped payee is read whole, beside a folder's data and an inline file" 
 
     """
   with_tool(() => {
-    expect run_in_march(saved) == CommandResult { stdout: printed }
+    expect run_on(saved, march) == CommandResult { stdout: printed }
   })
 }
