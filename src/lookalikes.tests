@@ -104,6 +104,11 @@ test "a sentence may wrap at any word, but a label still counts" {
   expect classify(each("Cancel order rent", "cancel: rent"), previous) == :heading
 }
 
+test "a heading decides what a line is taken for, unless a field with its value is before it" {
+  expect classify("PS: one more extra: soon, and then cancel order: gas", "") == :heading
+  expect classify("PS: one more extra: GBP 5: cancel order: gas", "") == :field
+}
+
 test "a word is near another if one slip parts them" {
   expect is_near(
     each("order", "orders", "border", "orde", "oder", "older", "roder", "ordre"),

@@ -2,11 +2,12 @@
 
 import server/scenarios { CommandResult }
 import ../helpers { quoted }
-import ../mail_helpers { Content, attachment, with_attachment }
+import ../mail_helpers { Content, attachment }
 import ../main { with_tool }
 import ./office {
   april_rise, change, extra, february_to_april, gas, inline_file_above, is_refused_for,
-  january_to_april, march, new_order, rent, run_on, saved_subjects, sent_on, service_charge,
+  january_to_april, march, new_order, rent, run_on, saved_subjects, sent_in_parts, sent_on,
+  service_charge,
 }
 
 test "a forwarded cancellation that no email gives stops the run" with scenarios {
@@ -30,12 +31,12 @@ test "a forwarded cancellation that no email gives stops the run" with scenarios
 
 test "an attached change that differs from the saved one stops the run" with scenarios {
   attached = Content { body: change("gas", "Amount: GBP 99", "2027-03-01") }.as_message()
-  parts = with_attachment(april_rise(), attachment("message/rfc822", attached))
+  parts = [Content { body: april_rise() }, attachment("message/rfc822", attached)]
   with_tool(() => {
     saved = [
       sent_on(4, rent() + gas()),
       sent_on(5, change("gas", "Amount: GBP 95", "2027-03-01")),
-      sent_on(6, parts.body, parts.headers),
+      sent_in_parts(6, parts),
     ]
     expect is_refused_for(run_on(saved, january_to_april), "gas")
   })
@@ -45,6 +46,17 @@ test "a file that's marked inline and comes first isn't acted on" with scenarios
   with_tool(() => {
     email = inline_file_above("Cancel order: rent", "Should we send this? Not yet.")
     expect is_refused_for(run_on([sent_on(4, rent()), email], march), "\"rent\"")
+  })
+}
+
+test "a copy with no > marks stops the run, below an introduction in German" with scenarios {
+  introduction = "Am 05.01.2027 um 09:00 schrieb Pat:"
+  reply = "{change("rent", "Amount: GBP 1,300", "2027-03-01")}{introduction}\n\n{service_charge()}"
+  with_tool(() => {
+    expect is_refused_for(
+      run_on([sent_on(4, rent()), sent_on(5, service_charge()), sent_on(6, reply)], march),
+      "email 3 (\"Orders\"): \"{introduction}\": this seems to begin an earlier email with no > marks, so the instruction below it may be an old one: \"Change order: rent\"\n",
+    )
   })
 }
 

@@ -4,8 +4,8 @@ import server/scenarios { CommandResult, write_file }
 import ../helpers { quoted, saved_email }
 import ../main { with_tool }
 import ./office {
-  change, extra, february_to_april, is_refused_for, march, new_order, rent, run_on, sent_on,
-  service_charge,
+  change, extra, february_to_april, is_refused_for, march, new_order, rent, run_on, saved_digest,
+  sent_on, service_charge,
 }
 
 test "an extra has a row among its order's others" with scenarios {
@@ -78,6 +78,42 @@ test "an extra takes the notice of its due date" with scenarios {
     write_file("closed", "2027-03-26\n2027-03-29\n")
     command = "in -o out --from 2027-03-01 --until 2027-03-22 --notice 1 --closed closed"
     expect run_on(saved, command) == CommandResult { stdout: printed }
+  })
+}
+
+test "one date's extras stay as they were sent, and none comes after a cancellation"
+    with scenarios {
+  values: List<Text> = [
+    "GBP 50 on 2027-03-16",
+    "GBP 30 on 2027-02-28",
+    "GBP 40 on 2027-03-15",
+    "GBP 20 on 2027-02-28",
+    "GBP 30 on 2027-02-28",
+  ]
+
+  saved = [
+    sent_on(4, rent()),
+    sent_on(5, "Cancel order: rent\nEffective: 2027-03-15"),
+    sent_on(6, values.map(value => extra("rent", value)).join("")),
+  ]
+
+  printed = """
+    Payments due from 2027-02-01 to 2027-03-31
+
+    Order  Date                        Amount  Payee
+
+    rent   2027-02-28 Sun        GBP 1,250.00  Acme
+    rent   2027-02-28 Sun           GBP 30.00  Acme (extra)
+    rent   2027-02-28 Sun           GBP 20.00  Acme (extra)
+    rent   2027-02-28 Sun           GBP 30.00  Acme (extra)
+    rent   2027-03-15 Mon           GBP 40.00  Acme (extra)
+    rent   2027-03-15 cancelled
+
+    """
+  with_tool(() => {
+    expect run_on(saved, "in -o out --from 2027-02-01 --until 2027-03-31")
+      == CommandResult { stdout: printed }
+    expect saved_digest() == "899fcc40330614d2"
   })
 }
 

@@ -42,7 +42,10 @@ test "an email that was joined to a folder's own data is neither destroyed nor p
 
     """
   with_tool(() => {
-    expect is_refused_for(run_on([sent_on(4, rent()), joined], march), "email 2")
+    expect is_refused_for(
+      run_on([sent_on(4, rent()), joined], march),
+      "email 2 (\"DON'T DELETE THIS MESSAGE -- FOLDER INTERNAL DATA\"): it's a mail folder's own message with more after it, so an email may have been joined to it\n",
+    )
 
     write_file("out", joined)
     expect run_on([sent_on(4, rent())], march)

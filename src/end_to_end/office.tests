@@ -1,5 +1,7 @@
 // What the end-to-end tests share. Each runs the real main, inside main.tests's `with_tool`.
 
+import codec
+import sha256
 import extra/mbox
 import server/scenarios { CommandResult, read_file, run_command, write_file }
 import ../emails
@@ -35,13 +37,17 @@ pub fn sent_on(january_day: Int, body: Str, headers: Str = "") -> Text {
   saved_email("{january_day} Jan 2027 09:00 +0000", body, headers)
 }
 
+pub fn sent_in_parts(january_day: Int, parts: [Content]) -> Text {
+  whole = Multipart.mixed.of(parts, "b")
+  sent_on(january_day, whole.body, whole.headers)
+}
+
 // An email whose first part is a text file that's marked inline.
 pub fn inline_file_above(filed: Str, own: Str) -> Text {
   headers =
     "Content-Type: text/plain; name=old.txt\nContent-Disposition: inline; filename=old.txt\n"
   text = Content { headers: "Content-Disposition: inline\n", body: own }
-  parts = Multipart.mixed.of([Content { headers, body: filed }, text], "b")
-  sent_on(8, parts.body, parts.headers)
+  sent_in_parts(8, [Content { headers, body: filed }, text])
 }
 
 pub fn office_mail() -> Text {
@@ -83,4 +89,10 @@ pub fn is_refused_for(result: CommandResult, words: Str) -> Bool {
 pub fn saved_subjects() -> List<Text> {
   file = read_file("out") else panic("the reminders were saved")
   mbox.parse(file).map(message => emails.subject(message.bytes))
+}
+
+// For pinning the reminders byte for byte. letters.tests has their wording.
+pub fn saved_digest() -> Text {
+  file = read_file("out") else panic("the reminders were saved")
+  codec.hex(sha256.sha256(file)[..8])
 }

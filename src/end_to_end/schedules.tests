@@ -1,9 +1,44 @@
-// When payments are due, as their orders are changed.
+// When payments are due, as their orders are set up, changed and cancelled.
 
 import server/scenarios { CommandResult }
+import ../helpers { saved_email }
 import ../main { with_tool }
 import ./office {
-  april_rise, change, gas, january_to_april, march_to_april, new_order, rent, run_on, sent_on,
+  april_rise, change, gas, january_to_april, march_to_april, new_order, rent, run_on, saved_digest,
+  sent_on,
+}
+
+test "a leap year's February has the payments for the 29th, the 30th and the 31st" with scenarios {
+  opened = rent()
+    + new_order("rates", "Council", "200", "monthly on day 30")
+    + new_order("licence", "Guild", "45", "yearly from 2028-02-29")
+    + new_order("paper", "Quire", "80.50", "every second Friday")
+  saved = [sent_on(4, opened)]
+  printed = """
+    Payments due from 2028-01-31 to 2028-03-31
+
+    Order    Date                  Amount  Payee
+
+    rent     2028-01-31 Mon  GBP 1,250.00  Acme
+    rent     2028-02-29 Tue  GBP 1,250.00  Acme
+    rent     2028-03-31 Fri  GBP 1,250.00  Acme
+
+    rates    2028-02-29 Tue    GBP 200.00  Council
+    rates    2028-03-30 Thu    GBP 200.00  Council
+
+    licence  2028-02-29 Tue     GBP 45.00  Guild
+
+    paper    2028-02-11 Fri     GBP 80.50  Quire
+    paper    2028-02-25 Fri     GBP 80.50  Quire
+    paper    2028-03-10 Fri     GBP 80.50  Quire
+    paper    2028-03-24 Fri     GBP 80.50  Quire
+
+    """
+  with_tool(() => {
+    expect run_on(saved, "in -o out --from 2028-01-31 --days 61")
+      == CommandResult { stdout: printed }
+    expect saved_digest() == "9834342c5c1cf4b8"
+  })
 }
 
 test "moving the day neither doubles a month nor drops one" with scenarios {
@@ -95,5 +130,34 @@ test "a planned change that a later email replaced is noted" with scenarios {
   with_tool(() => {
     saved = [sent_on(4, rent() + gas()), sent_on(5, april_rise() + gas_rise), sent_on(6, later)]
     expect run_on(saved, january_to_april) == CommandResult { stdout: printed }
+  })
+}
+
+test "emails apply by the instant that they were sent, and from their sender's day" with scenarios {
+  saved = [
+    sent_on(20, "Cancel order: office rent\nEffective: 2027-04-30"),
+    saved_email("31 Jan 2027 23:30 -0500", "Change order: OFFICE   RENT\nAmount: GBP 1,300"),
+    saved_email("1 Feb 2027 09:00 +0900", "Change order: Office Rent\nAmount: GBP 1,400"),
+    sent_on(10, "Cancel order: Office rent\nEffective: 2027-03-31"),
+    sent_on(4, new_order("Office rent", "Acme", "1,250", "monthly on the 31st")),
+  ]
+
+  printed = """
+    Payments due from 2027-01-07 to 2027-05-31
+
+    Order        Date                        Amount  Payee
+
+    Office rent  2027-01-31 Sun        GBP 1,300.00  Acme
+    Office rent  2027-02-28 Sun        GBP 1,300.00  Acme
+    Office rent  2027-03-31 Wed        GBP 1,300.00  Acme
+    Office rent  2027-03-31 cancelled
+
+    Note: a later email replaced the change to Office rent from 2027-02-01.
+
+    """
+  with_tool(() => {
+    expect run_on(saved, "in -o out --from 2027-01-07 --until 2027-05-31")
+      == CommandResult { stdout: printed }
+    expect saved_digest() == "ee271c3c35e275f0"
   })
 }
