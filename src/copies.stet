@@ -5,7 +5,8 @@ import time { Date }
 import unicode
 import ./amount { Amount }
 import ./extras { Extra }
-import ./instructions { Field, Heading, Instruction }
+import ./instructions { Instruction }
+import ./keywords { Field, Heading }
 
 const quote_marks = ascii_set("> ")
 
@@ -30,7 +31,7 @@ pub fn find(texts: [Text], own: [Instruction]) -> List<Copied> {
   for text in texts {
     lines = text.lines().map(unquoted)
     for at, line in lines {
-      (heading, reference) = instructions.split_heading(line.text) else continue
+      (heading, reference) = keywords.split_heading(line.text) else continue
       if reference.is_empty() { continue }
       paragraph = first_paragraph(lines[at..])
       if by_order.get(unicode.name_key(reference)) is some(given)
@@ -64,7 +65,7 @@ fn is_corrected(heading: Heading, paragraph: [Line], given: Set<Given>) -> Bool 
 }
 
 fn is_line_corrected(line: Str, given: Set<Given>) -> Bool {
-  (field, value) = instructions.split_field(line) else return true
+  (field, value) = keywords.split_field(line) else return true
 
   // Extras add up, so one with another amount and another date is a different payment.
   if field is :extra and Extra.parse(value) is some(extra) {
@@ -75,7 +76,7 @@ fn is_line_corrected(line: Str, given: Set<Given>) -> Bool {
 }
 
 fn unquoted(line: Str) -> Line {
-  text = instructions.tidied(line)
+  text = keywords.tidied(line)
   start = text.bytes.skip(0, quote_marks)
   Line { depth: text[..start].count(">"), text: text[start..] }
 }
@@ -92,7 +93,7 @@ fn parse(paragraph: [Line]) -> Instruction? {
 }
 
 fn ends_instruction(line: Str) -> Bool {
-  line is "" | "--" or instructions.split_heading(line) is not none
+  line is "" | "--" or keywords.split_heading(line) is not none
 }
 
 // Two instructions are the same if these are equal, however they spell the order's name.

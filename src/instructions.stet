@@ -12,6 +12,7 @@ import unicode
 import ./amount { Amount }
 import ./cadence { Cadence }
 import ./extras { Extra }
+import ./keywords { Field, Heading, heading_for, split_label, tidied }
 import ./lookalikes
 import ./notice { Notice }
 import ./replies
@@ -63,14 +64,6 @@ pub table Problem   | message: Str {
   cancel_with_terms | "a cancellation takes only an Effective date"
 }
 
-pub table Heading | label: Str {
-  open            | "new order"
-  change          | "change order"
-  cancel          | "cancel order"
-}
-
-pub type Field = payee | amount | schedule | notice | extra | effective
-
 // An instruction whose paragraph is still being read.
 type Draft {
   first_line: Text,
@@ -116,7 +109,7 @@ pub fn parse(body: Str) -> List<Instruction> {
 // Whether a heading's words or a field's label are anywhere in some text whose lines and spaces
 // can't be relied on.
 pub fn mentions_instruction(text: Str) -> Bool {
-  squeezed = lookalikes.visible(tidied(text)).replace(" ", "").lower_ascii()
+  squeezed = keywords.visible(tidied(text)).replace(" ", "").lower_ascii()
   Heading.all.any(heading => squeezed.contains(heading.label.replace(" ", "")))
     or Field.all.any(field => {
       squeezed.contains("{field.name}:")
@@ -130,13 +123,6 @@ fn without_quotes(lines: [Text]) -> List<Text> {
   lines.map(line => if replies.is_quoted(line) or line == "--" { "" } else { line })
 }
 
-// Pasted text often brings a byte-order mark, a zero-width space or a soft hyphen, which nobody can
-// see to remove.
-pub fn tidied(line: Str) -> Text {
-  unicode.words(line.replace("\u{feff}", "").replace("\u{200b}", "").replace("\u{ad}", ""))
-    .join(" ")
-}
-
 // Outlook doesn't quote an earlier email, and puts a copy of its header above it instead. Nothing
 // below that is read, so it mustn't be confused with a range of dates, such as "From: 1 March".
 fn starts_earlier_email(lines: [Text]) -> Bool {
@@ -144,28 +130,6 @@ fn starts_earlier_email(lines: [Text]) -> Bool {
   sender = split_label(header[0]).1
   is_date = sender.get(0) is some('0'..='9') and not sender.has('@')
   not is_date and header.any(line => split_label(line).0 is "sent" | "date" | "subject")
-}
-
-// The label is in lower case, and is empty if the line has no colon.
-fn split_label(line: Str) -> (Text, Str) {
-  (label, some(value)) = line.cut(':') else return ("", line)
-  (label.trim().lower_ascii(), value.trim())
-}
-
-fn heading_for(label: Str) -> Heading? {
-  Heading.all.first_where(heading => heading.label == label)
-}
-
-// The heading that a tidied line appears to have, and the text after it.
-pub fn split_heading(line: Str) -> (Heading, Str)? {
-  (label, value) = split_label(line)
-  (try heading_for(lookalikes.visible(label).trim()), value)
-}
-
-// The field that a tidied line appears to give, and its value.
-pub fn split_field(line: Str) -> (Field, Str)? {
-  (label, value) = split_label(line)
-  (try Field.from_name(lookalikes.visible(label).trim()), value)
 }
 
 fn parse_name(text: Str) -> Text? {

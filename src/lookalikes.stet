@@ -5,6 +5,7 @@ import time { Date }
 import unicode
 import ./amount { Amount }
 import ./extras
+import ./keywords { visible }
 
 pub type Lookalike = heading | field
 
@@ -136,12 +137,6 @@ fn words_of(text: Str) -> List<Text> {
   shown = visible(text)
   words = unicode.split_where(shown, c => not (unicode.is_letter(c) or c.is_digit()))
   words.filter(word => not word.is_empty()).map(word => word.lower_ascii())
-}
-
-// Without the characters that take up no room, which could otherwise break up a word unseen.
-pub fn visible(text: Str) -> Text {
-  if text.is_ascii() { return text }
-  unicode.split_where(text, unicode.is_default_ignorable).join("")
 }
 
 fn is_heading_word(word: Str) -> Bool {
