@@ -8,6 +8,7 @@ import html/appearance
 import ./copies { Copied }
 import ./flowed
 import ./instructions { Instruction }
+import ./lookalikes
 import ./orders { Source }
 import ./parts { Parts }
 
@@ -158,9 +159,7 @@ fn plain_text(message: mime.Part) -> Text {
   shown = parts.own_text()
   plain = shown.filter(is_plain)
   if plain.is_empty() { fail Unreadable.no_plain_text }
-  if shown.any(
-    part => not is_plain(part) and instructions.mentions_instruction(without_markup(part))
-  ) {
+  if shown.any(part => not is_plain(part) and lookalikes.has_label_in_html(without_markup(part))) {
     fail Unreadable.instruction_in_html
   }
 

@@ -106,17 +106,6 @@ pub fn parse(body: Str) -> List<Instruction> {
   })
 }
 
-// Whether a heading's words or a field's label are anywhere in some text whose lines and spaces
-// can't be relied on.
-pub fn mentions_instruction(text: Str) -> Bool {
-  squeezed = keywords.visible(tidied(text)).replace(" ", "").lower_ascii()
-  Heading.all.any(heading => squeezed.contains(heading.label.replace(" ", "")))
-    or Field.all.any(field => {
-      squeezed.contains("{field.name}:")
-        and (field is not :notice or lookalikes.has_notice_field(tidied(text)))
-    })
-}
-
 // A reply often carries an earlier instruction, which mustn't be applied again, so quoted lines
 // count as blank.
 fn without_quotes(lines: [Text]) -> List<Text> {
@@ -133,7 +122,7 @@ fn starts_earlier_email(lines: [Text]) -> Bool {
 }
 
 fn parse_name(text: Str) -> Text? {
-  if lookalikes.find_label(text) is not none { return none }
+  if lookalikes.has_label_in_name(text) { return none }
 
   chars = text.char_list()
   is_invisible = chars.all(c => c == ' ' or unicode.is_default_ignorable(c))

@@ -220,7 +220,7 @@ test "no invisible character hides a heading or a field" {
       "Ex~tra: 5",
     ] {
       hidden = line.replace("~", "{mark}")
-      expect mentions_instruction(hidden)
+      expect lookalikes.has_label_in_html(hidden)
       found = parse("Cancel order: a\n\n{hidden}") catch _ { continue }
       expect found == [cancel("a"), cancel("b")]
     }

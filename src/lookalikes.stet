@@ -5,7 +5,7 @@ import time { Date }
 import unicode
 import ./amount { Amount }
 import ./extras
-import ./keywords { visible }
+import ./keywords { Field, Heading, visible }
 
 pub type Lookalike = heading | field
 
@@ -15,7 +15,6 @@ const other_heading_words: List<Text> = [
   "new", "stop", "cancelled", "cancellation", "amendment", "cancelorder",
 ]
 
-const field_words: List<Text> = ["payee", "amount", "schedule", "effective"]
 const date_words: List<Text> = ["from", "to", "until", "date", "start", "starting", "end", "ending"]
 
 const marks_before_value = ascii_set(" *_+-")
@@ -26,6 +25,76 @@ const max_label_words = 3
 // Mail programs wrap at about 70 columns, so a line shorter than this was ended on purpose.
 const min_wrapped_size = 50
 
+// Where a field's label may turn up, other than on its own line in an instruction.
+type Place =
+  | name      // with its colon, in an order's name or a payee
+  | sentence  // with its colon, after other words in a line of prose
+  | alone     // with its colon, in prose, and with no word since the line began or the last colon
+  | html      // with its colon, in a part that's only in HTML
+  | slip      // at the start of a line of prose, but mistyped, among other words or with no colon
+
+// The one rule for when a label counts as its field, and so is refused. `value` is what follows it.
+// Notice and Extra are everyday words, so they mostly need a value that looks like theirs.
+fn counts(field: Field, place: Place, value: Str) -> Bool {
+  match (field, place) {
+    // A footer may say "Notice period: 30 days" or "Confidentiality notice: this is private".
+    (:notice, :slip) => false
+    (:notice, _) => starts_like_notice(value)
+
+    // Prose may say "Extra copies: 3", and a payee may be "Tesco Extra: Store 12".
+    (:extra, :slip) => starts_like_extra(value)
+    (:extra, :name) => starts_with_amount(value)
+    (:extra, :alone) => true
+
+    (_, :html | :slip) => true
+    (_, :name | :sentence | :alone) => not value.is_blank()
+  }
+}
+
+// A heading, or else `field`, that's spelled right and has its colon. `value` ends at the next
+// colon.
+type Mention { field: Field?, is_alone: Bool, value: Str }
+
+fn mentions_in(text: Str) -> List<Mention> {
+  pieces = text.split(':').list()
+  var mentions = List<Mention>()
+  for at in 1..pieces.size {
+    words = words_of(pieces[at - 1])
+    field: Field? = match words {
+      [.., "new" | "change" | "cancel", "order"] => none
+      [.., word] if Field.from_name(word) is some(named) => named
+      else => continue
+    }
+
+    mentions.push(Mention { field, is_alone: words.size == 1, value: pieces[at] })
+  }
+
+  mentions
+}
+
+fn Mention.counts_in(self, place: Place) -> Bool {
+  if @field is some(field) { counts(field, place, @value) } else { not @value.is_blank() }
+}
+
+pub fn has_label_in_name(name: Str) -> Bool {
+  mentions_in(name).any(mention => mention.counts_in(:name))
+}
+
+// The lines and spaces in an HTML part's text can't be relied on, so a heading's words or a field's
+// label are looked for with the spaces taken out.
+pub fn has_label_in_html(text: Str) -> Bool {
+  line = keywords.tidied(text)
+  squeezed = visible(line).replace(" ", "").lower_ascii()
+  Heading.all.any(heading => squeezed.contains(heading.label.replace(" ", "")))
+    or Field.all.any(field => squeezed.contains("{field.name}:") and counts_in_html(field, line))
+}
+
+// A label only has to be found among the line's words if it needs a value.
+fn counts_in_html(field: Field, line: Str) -> Bool {
+  counts(field, :html, "")
+    or mentions_in(line).any(mention => mention.field == field and mention.counts_in(:html))
+}
+
 // `line` is outside any instruction, and `previous` is the line above it.
 pub fn classify(line: Str, previous: Str) -> Lookalike? {
   (label, value) = line.cut(':')
@@ -33,67 +102,21 @@ pub fn classify(line: Str, previous: Str) -> Lookalike? {
     return kind
   }
 
-  if find_label(line) is some(kind) { return kind }
-  if has_extra_label(line) { return :field }
+  if by_mention(line) is some(kind) { return kind }
 
   // Any word may land at the start of a line in the middle of a sentence.
   is_wrapped = is_unfinished(previous) and line.get(0) is some('a'..='z')
   if is_wrapped { none } else { by_opening(line) }
 }
 
-// A heading or a field, with its colon and a value, anywhere in the text. A name may be like
-// "Tesco Extra: fuel", so that word only counts before an amount.
-pub fn find_label(text: Str) -> Lookalike? {
-  pieces = text.split(':').list()
-  for at in 1..pieces.size {
-    if pieces[at].is_blank() { continue }
-    match words_of(pieces[at - 1]) {
-      [.., "new" | "change" | "cancel", "order"] => return :heading
-      [.., word] if field_words.has(word) => return :field
-      [.., "notice"] if starts_like_notice(pieces[at]) => return :field
-      [.., "extra"] if starts_with_amount(pieces[at]) => return :field
-      else => {}
-    }
-  }
-
-  none
-}
-
-// "Extra:" at the start of the line, or further on with any value.
-fn has_extra_label(line: Str) -> Bool {
-  pieces = line.split(':').list()
-  for at in 1..pieces.size {
-    words = words_of(pieces[at - 1])
-    if words is [.., "extra"] and (words.size == 1 or not pieces[at].is_blank()) { return true }
-  }
-
-  false
-}
-
-// Extra is an everyday word, so a slip in its label only counts before a value like "5 on 1 June".
-fn is_mistyped_extra(label: [Text], value: Str) -> Bool {
-  label.any(word => is_near(word, "extra"))
-    and starts_with_amount(value)
-    and extras.cut_at_on(value).1 is some(date)
-    and is_number(date)
-}
-
-fn starts_with_amount(value: Str) -> Bool {
-  Amount.parse(extras.cut_at_on(visible(value)).0.trim_chars(marks_before_value)) is not none
-}
-
-pub fn has_notice_field(text: Str) -> Bool {
-  pieces = text.split(':').list()
-  for at in 1..pieces.size {
-    if words_of(pieces[at - 1]) is [.., "notice"] and starts_like_notice(pieces[at]) { return true }
-  }
-
-  false
-}
-
-// Footers often say "notice:", so it only counts as a field before a number or "default".
-fn starts_like_notice(value: Str) -> Bool {
-  is_number(visible(value).trim_chars(marks_before_value)) or words_of(value) is ["default", ..]
+// Such as "PS: Cancel order: gas". A mention that would count even in a name is the best guide to
+// what was meant, so it wins over an earlier one that only counts in prose.
+fn by_mention(line: Str) -> Lookalike? {
+  mentions = mentions_in(line)
+  found = try (mentions.first_where(each => each.counts_in(:name)) else mentions.first_where(
+    each => each.counts_in(if each.is_alone { :alone } else { :sentence })
+  ))
+  if found.field is none { :heading } else { :field }
 }
 
 fn is_unfinished(line: Str) -> Bool {
@@ -107,20 +130,18 @@ fn by_label(label: Str, value: Str) -> Lookalike? {
   if words is [word] and is_heading_word(word) { return :heading }
   if words.size > max_label_words { return none }
 
-  names_field = words.any(word => field_words.any(field => is_near(word, field)))
-  if names_field or starts_with_date(value) or is_mistyped_extra(words, value) {
-    :field
-  } else {
-    none
-  }
+  names_field = Field.all.any(field => is_slip_for(field, words, value))
+  if names_field or starts_with_date(value) { :field } else { none }
 }
 
 // Such as "Cancel rent", "Cancle order rent", "Effective 1 April" or "Until 1 June".
 fn by_opening(line: Str) -> Lookalike? {
   if starts_with_date(line) { return :field }
 
+  // With no colon, other fields have to be spelled right. Extra needn't, since its value is
+  // distinct.
   (opening, rest) = line.trim_chars(marks_before_value).cut(' ')
-  if rest is some(value) and is_mistyped_extra(words_of(opening), value) { return :field }
+  if rest is some(value) and is_slip_for(:extra, words_of(opening), value) { return :field }
 
   // This leaves out the number of an item in a list.
   all_words = words_of(line)
@@ -128,8 +149,12 @@ fn by_opening(line: Str) -> Lookalike? {
   first = words[0]
   second = words[1..].first_where(word => word != "standing") else ""
   if verbs.has(first) or (is_heading_word(first) and is_near(second, "order")) { return :heading }
-  if field_words.has(first) or (date_words.has(first) and is_number(second)) { return :field }
-  none
+  if Field.from_name(first) is some(field) and counts(field, :slip, "") { return :field }
+  if date_words.has(first) and is_number(second) { :field } else { none }
+}
+
+fn is_slip_for(field: Field, label: [Text], value: Str) -> Bool {
+  label.any(word => is_near(word, field.name)) and counts(field, :slip, value)
 }
 
 // In lower case, and without bullets or other punctuation.
@@ -155,5 +180,19 @@ fn is_near(word: [u8], intended: [u8]) -> Bool {
 }
 
 fn is_number(word: Str) -> Bool { word.get(0) is some('0'..='9') }
+
+// Such as "3 working days" or "default".
+fn starts_like_notice(value: Str) -> Bool {
+  is_number(visible(value).trim_chars(marks_before_value)) or words_of(value) is ["default", ..]
+}
+
+// Such as "GBP 5 on 1 June".
+fn starts_like_extra(value: Str) -> Bool {
+  starts_with_amount(value) and extras.cut_at_on(value).1 is some(date) and is_number(date)
+}
+
+fn starts_with_amount(value: Str) -> Bool {
+  Amount.parse(extras.cut_at_on(visible(value)).0.trim_chars(marks_before_value)) is not none
+}
 
 fn starts_with_date(text: Str) -> Bool { Date.parse(text.first_bytes(10)) is not none }
