@@ -52,7 +52,7 @@ test "no damage makes it panic" (at: u8, noise: List<u8>) {
   whole = alternatives("--b--")
   cut = Int(at) % (whole.size + 1)
   bytes = concat([whole.bytes[..cut], noise, whole.bytes[cut..]])
-  _ = subject(bytes)
+  _ = header.subject(bytes)
   _ = parse(bytes) catch _ { return }
 }
 

@@ -6,6 +6,7 @@ import ./book { Book }
 import ./copies { Copied }
 import ./duplicates
 import ./emails { Email }
+import ./header
 import ./instructions { Instruction }
 import ./marks
 import ./orders { Payment, Source }
@@ -73,7 +74,7 @@ fn Inbox.add_email(edit self, bytes: [u8]) {
 
 fn Inbox.next_label(edit self, bytes: [u8]) -> Label {
   @count += 1
-  Label { number: @count, subject: emails.subject(bytes) }
+  Label { number: @count, subject: header.subject(bytes) }
 }
 
 // There's no book unless every email was understood, since the one that wasn't may be a

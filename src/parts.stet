@@ -3,11 +3,21 @@
 
 import extra/mime { Headers, Part }
 
-// `rest` is the email with its `files` blanked.
-pub type Parts { files: List<Part>, rest: Part }
+pub type Parts {
+  files: List<Part>,
+  rest: Part,  // the email with its `files` blanked
+  pub readonly is_multipart: Bool,
+  pub readonly ending: [u8],  // what follows the last part, or the whole body if there are none
+}
 
-pub fn Parts.new(message: Part) -> Parts {
-  Parts { files: files_in(message), rest: with_files_blanked(message) }
+// `message` was parsed from `bytes`.
+pub fn Parts.new(message: Part, bytes: [u8]) -> Parts {
+  Parts {
+    files: files_in(message),
+    rest: with_files_blanked(message),
+    is_multipart: message.is_multipart,
+    ending: bytes[message.parts.last()?.end else message.body_start..],
+  }
 }
 
 // The parts that hold the sender's own text, in plain text where there's a choice.
@@ -19,6 +29,8 @@ pub fn Parts.attachments(self) -> List<Part> {
   unmarked = @rest.attachments().filter(part => not part.body.is_empty())
   (@files + unmarked).sorted_by(part => part.start)
 }
+
+pub fn is_plain(part: Part) -> Bool { part.headers.content_type() == "text/plain" }
 
 fn is_attachment(headers: Headers) -> Bool {
   names = headers.params("content-disposition") + headers.params("content-type")

@@ -4,7 +4,7 @@ import codec
 import sha256
 import extra/mbox
 import server/scenarios { CommandResult, read_file, run_command, write_file }
-import ../emails
+import ../header
 import ../helpers { saved_email }
 import ../mail_helpers { Content, Multipart }
 
@@ -88,7 +88,7 @@ pub fn is_refused_for(result: CommandResult, words: Str) -> Bool {
 
 pub fn saved_subjects() -> List<Text> {
   file = read_file("out") else panic("the reminders were saved")
-  mbox.parse(file).map(message => emails.subject(message.bytes))
+  mbox.parse(file).map(message => header.subject(message.bytes))
 }
 
 // For pinning the reminders byte for byte. letters.tests has their wording.
