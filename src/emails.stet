@@ -30,6 +30,7 @@ pub type Unreadable =
   | no_plain_text
   | instruction_in_html
   | joined_email
+  | joined_to_folder_data
   | no_instruction(copied: List<Text>)
   | far_date(Date)
   | overridden_change(Text)
@@ -45,6 +46,7 @@ Unreadable is Shown {
       :no_plain_text => "it has no plain text, and HTML and attachments aren't read"
       :instruction_in_html => "part of it is only in HTML, which isn't read, and has an instruction"
       :joined_email => "its text has a Message-ID line, so another email may have been joined to it"
+      :joined_to_folder_data => "it's a mail folder's own message with more after it, so an email may have been joined to it"
       :no_instruction(copied) => {
         names = copied.map(name => "\"{name}\"").join(", ")
         ending = if copied.is_empty() { "" } else { ", so nothing is done about {names}" }

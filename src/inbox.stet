@@ -5,7 +5,7 @@ import extra/mbox
 import ./book { Book }
 import ./copies { Copied }
 import ./duplicates
-import ./emails { Email }
+import ./emails { Email, Unreadable }
 import ./header
 import ./instructions { Instruction }
 import ./marks
@@ -35,15 +35,14 @@ pub type Inbox {
 pub fn Inbox.new() -> Inbox { Inbox {} }
 
 pub fn Inbox.add(edit self, message: mbox.Message) {
-  if marks.is_folder_data(message) or marks.is_deleted(message) { return }
-  if marks.starts_as_folder_data(message) {
-    reason =
-      "it's a mail folder's own message with more after it, so an email may have been joined to it"
-    @complaints.push(Complaint { label: @next_label(message.bytes), reason })
-    return
+  match marks.kind_of(message) {
+    :email => @add_email(message.bytes)
+    :folder_data_and_more => {
+      label = @next_label(message.bytes)
+      @complaints.push(Complaint { label, reason: "{Unreadable.joined_to_folder_data}" })
+    }
+    :deleted | :folder_data => {}
   }
-
-  @add_email(message.bytes)
 }
 
 fn Inbox.add_email(edit self, bytes: [u8]) {

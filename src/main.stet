@@ -134,7 +134,9 @@ type OtherMail {}
 fn check_replaceable(path: Path) {
   if io.stat(path)?.kind is not some(:file) { return }
   for_each_message(path, message => {
-    if not (letters.is_reminder(message) or marks.is_folder_data(message)) { fail OtherMail {} }
+    if not (letters.is_reminder(message) or marks.kind_of(message) is :folder_data) {
+      fail OtherMail {}
+    }
   })
 }
 

@@ -3,11 +3,27 @@
 
 import extra/mbox
 import extra/mime
+import ./header
 
 const status_letters = ascii_set("ADFT ")
 
+pub type Kind =
+  | email
+  | deleted
+  | folder_data           // a folder's own message, and no more
+  | folder_data_and_more  // the same, with what may be an email joined to it
+
+// A folder's own message may be marked deleted too. It's still `folder_data`, so that `--out` may
+// be replaced.
+pub fn kind_of(message: mbox.Message) -> Kind {
+  starts_as_data = starts_as_folder_data(message)
+  if starts_as_data and not has_more_than_folder_data(message.bytes) { return :folder_data }
+  if is_deleted(message) { return :deleted }
+  if starts_as_data { :folder_data_and_more } else { :email }
+}
+
 // Mail programs keep a deleted email in the file, marked, until they compact it.
-pub fn is_deleted(message: mbox.Message) -> Bool {
+fn is_deleted(message: mbox.Message) -> Bool {
   headers = mime.Headers.parse(message.bytes)
   if headers.get_all("x-gmail-labels").any(has_discarding_label) { return true }
 
@@ -38,16 +54,9 @@ fn is_senders_status(field: mime.Field) -> Bool {
     and not field.unfolded_value().all(letter => status_letters.has(letter))
 }
 
-// Whether this is the message in which Dovecot and Alpine keep a folder's own data, and no more.
-pub fn is_folder_data(message: mbox.Message) -> Bool {
-  starts_as_folder_data(message) and not has_more_than_folder_data(message.bytes)
-}
-
-pub fn starts_as_folder_data(message: mbox.Message) -> Bool {
-  message.is_folder_data()
-    and (mime.Headers.parse(message.bytes).get_text("subject") else "").ends_with(
-      "FOLDER INTERNAL DATA"
-    )
+// Dovecot and Alpine keep a folder's own data in a message.
+fn starts_as_folder_data(message: mbox.Message) -> Bool {
+  message.is_folder_data() and header.subject(message.bytes).ends_with("FOLDER INTERNAL DATA")
 }
 
 // Its own text is one paragraph. An email with no body could be appended without making a second,
