@@ -7,14 +7,10 @@ import ./amount { Amount }
 import ./extras { Extra }
 import ./instructions { Instruction }
 import ./keywords { Field, Heading }
-
-const quote_marks = ascii_set("> ")
+import ./quoting { Line }
 
 // `instruction` is none if the copy isn't well formed.
 pub data Copied { reference: Text, instruction: Instruction? }
-
-// `depth` counts the > marks that were in front of `text`.
-type Line { depth: Int, text: Text }
 
 // Something that an email's own instructions give for an order.
 type Given = heading(Heading) | term(Field) | extra_of(Amount) | extra_on(Date)
@@ -29,7 +25,8 @@ pub fn find(texts: [Text], own: [Instruction]) -> List<Copied> {
 
   var found = Set<Copied>()
   for text in texts {
-    lines = text.lines().map(unquoted)
+    tidied = text.lines().map(keywords.tidied)
+    lines = tidied.map(line => Line(line))
     for at, line in lines {
       (heading, reference) = keywords.split_heading(line.text) else continue
       if reference.is_empty() { continue }
@@ -75,15 +72,10 @@ fn is_line_corrected(line: Str, given: Set<Given>) -> Bool {
   field is :effective or given.has(:term(field))
 }
 
-fn unquoted(line: Str) -> Line {
-  text = keywords.tidied(line)
-  start = text.bytes.skip(0, quote_marks)
-  Line { depth: text[..start].count(">"), text: text[start..] }
-}
-
 // The lines of the instruction whose heading is the first of `lines`.
 fn first_paragraph(lines: [Line]) -> [Line] {
-  size = lines[1..].find_where(line => line.depth != lines[0].depth or ends_instruction(line.text))
+  depth = lines[0].depth()
+  size = lines[1..].find_where(line => line.depth() != depth or ends_instruction(line.text))
   lines[..if size is some(fields) { 1 + fields } else { lines.size }]
 }
 
@@ -93,7 +85,7 @@ fn parse(paragraph: [Line]) -> Instruction? {
 }
 
 fn ends_instruction(line: Str) -> Bool {
-  line is "" | "--" or keywords.split_heading(line) is not none
+  line.is_empty() or quoting.starts_signature(line) or keywords.split_heading(line) is not none
 }
 
 // Two instructions are the same if these are equal, however they spell the order's name.

@@ -2,9 +2,7 @@
 // the next. extra/mime leaves that to its caller.
 
 import extra/mime { Headers }
-
-const signature_line = "-- "
-const quote_marks = ascii_set("> ")
+import ./quoting { Line, signature_line }
 
 // A part's text in the lines that a mail program shows, with any > marks still in front of them.
 pub fn unwrapped(take text: Text, headers: Headers) -> Text {
@@ -12,10 +10,9 @@ pub fn unwrapped(take text: Text, headers: Headers) -> Text {
 
   deletes_space = has_param(headers, "delsp", "yes")
   var lines = List<Text>(), wrapped_depth: Int? = none
-  for line in text.lines() {
-    marks = marks_of(line)
-    depth = marks.count(">")
-    content = line[marks.size..].trim_prefix(" ")
+  for raw in text.lines() {
+    line = Line(raw)
+    (depth, content) = (line.depth(), line.text)
     is_wrapped = content.ends_with(" ") and content != signature_line
     piece = if is_wrapped and deletes_space { content.trim_suffix(" ") } else { content }
 
@@ -23,18 +20,13 @@ pub fn unwrapped(take text: Text, headers: Headers) -> Text {
     if wrapped_depth == depth and not content.is_empty() and content != signature_line {
       lines[lines.size - 1].add(piece)
     } else {
-      lines.push("{marks}{piece}")
+      lines.push("{line.marks}{piece}")
     }
 
     wrapped_depth = if is_wrapped { depth } else { none }
   }
 
   lines.join("\n")
-}
-
-// Some programs write a quote of a quote as "> >", and not ">>".
-fn marks_of(line: Str) -> Str {
-  if line.starts_with(">") { line[..line.bytes.skip(0, quote_marks)].trim_end() } else { "" }
 }
 
 fn has_param(headers: Headers, name: Str, value: Str) -> Bool {

@@ -77,7 +77,7 @@ type Draft {
 pub fn parse(body: Str) -> List<Instruction> {
   all_lines = body.lines().map(tidied)
   copy_start = replies.find_unquoted_copy(all_lines)
-  lines = without_quotes(all_lines)
+  lines = replies.without_quotes_or_signature_marks(all_lines)
   var drafts = List<Draft>(), is_in_paragraph = false
   for at, line in lines {
     (label, value) = split_label(line)
@@ -94,7 +94,7 @@ pub fn parse(body: Str) -> List<Instruction> {
     } else if is_in_paragraph {
       drafts[drafts.size - 1].add(label, value) catch problem { fail Mistake { line, problem } }
     } else if label == "from" {
-      if starts_earlier_email(lines[at..]) { break }
+      if replies.starts_earlier_email(lines[at..]) { break }
       fail Mistake { line, problem: :stray_from }
     } else if lookalikes.classify(line, lines.get(at - 1) else "") is some(kind) {
       fail Mistake { line, problem: if kind is :heading { :unknown_heading } else { :stray_field } }
@@ -104,21 +104,6 @@ pub fn parse(body: Str) -> List<Instruction> {
   drafts.map(draft => draft.finish() catch problem {
     fail Mistake { line: draft.first_line, problem }
   })
-}
-
-// A reply often carries an earlier instruction, which mustn't be applied again, so quoted lines
-// count as blank.
-fn without_quotes(lines: [Text]) -> List<Text> {
-  lines.map(line => if replies.is_quoted(line) or line == "--" { "" } else { line })
-}
-
-// Outlook doesn't quote an earlier email, and puts a copy of its header above it instead. Nothing
-// below that is read, so it mustn't be confused with a range of dates, such as "From: 1 March".
-fn starts_earlier_email(lines: [Text]) -> Bool {
-  header = lines[..lines.find_where(line => line.is_empty()) else lines.size]
-  sender = split_label(header[0]).1
-  is_date = sender.get(0) is some('0'..='9') and not sender.has('@')
-  not is_date and header.any(line => split_label(line).0 is "sent" | "date" | "subject")
 }
 
 fn parse_name(text: Str) -> Text? {

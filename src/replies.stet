@@ -1,12 +1,31 @@
-// Spots where a reply or a forward may begin a copy of an earlier email that has no > marks. Each
-// mail program words that in its own way, and in its user's language, but nearly all of them say
-// when the earlier email was sent.
+// Tells the sender's own lines from the earlier emails that a reply or a forward carries. It reads
+// tidied lines.
 
 import unicode
+import ./keywords { split_label }
+import ./quoting { is_quoted }
 
 const date_separators = ascii_set("/.-")
 
-// Returns the position of the first line that seems to introduce such a copy.
+// Blanks each quoted line, since an earlier instruction mustn't be applied again. It also blanks
+// the "--" above a signature, so that an instruction may end there. The signature itself is still
+// read.
+pub fn without_quotes_or_signature_marks(lines: [Text]) -> List<Text> {
+  lines.map(line => if is_quoted(line) or quoting.starts_signature(line) { "" } else { line })
+}
+
+// Outlook doesn't quote an earlier email, and puts a copy of its header above it instead. Nothing
+// below that is read, so it mustn't be confused with a range of dates, such as "From: 1 March".
+pub fn starts_earlier_email(lines: [Text]) -> Bool {
+  header = lines[..lines.find_where(line => line.is_empty()) else lines.size]
+  sender = split_label(header[0]).1
+  is_date = sender.get(0) is some('0'..='9') and not sender.has('@')
+  not is_date and header.any(line => split_label(line).0 is "sent" | "date" | "subject")
+}
+
+// Returns the position of the first line that seems to introduce an earlier email with no > marks.
+// Each mail program words that in its own way, and in its user's language, but nearly all of them
+// say when the earlier email was sent.
 pub fn find_unquoted_copy(lines: [Text]) -> Int? {
   for at, line in lines {
     if not is_quoted(line) and is_introduction(line) and not leads_to_quote(lines[at..]) {
@@ -16,8 +35,6 @@ pub fn find_unquoted_copy(lines: [Text]) -> Int? {
 
   none
 }
-
-pub fn is_quoted(line: Str) -> Bool { line.starts_with(">") }
 
 fn is_introduction(line: Str) -> Bool {
   text = line.lower_ascii()
