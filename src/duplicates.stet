@@ -1,5 +1,5 @@
 // Finds the emails that were saved more than once. A mailing list or a mail program may have
-// rewritten a copy's headers, which mustn't double an extra.
+// rewritten a duplicate's headers, which mustn't double an extra.
 
 import graph { UnionFind }
 import time { Date }
@@ -9,9 +9,9 @@ import ./instructions { Instruction }
 
 data Sending { sender: Text, at: Moment, day: Date?, instructions: List<Instruction> }
 
-// For each email, the position of its first copy. Two copies may be linked only by a third, which
-// shares its Message-ID with one and its sender with the other.
-pub fn first_copies(saved: [Email]) -> List<Size> {
+// For each email, the position where it was first saved. Two duplicates may be linked only by a
+// third, which shares its Message-ID with one and its sender with the other.
+pub fn first_saves(saved: [Email]) -> List<Size> {
   claim result.size == saved.size
   claim every i in 0..saved.size {
     may_stand_for(saved, result[i], i) and result[result[i]] == result[i]

@@ -28,7 +28,7 @@ type Entry { label: Label, email: Email }
 pub type Inbox {
   count: Int = 0,
   entries: List<Entry> = [],
-  carried: List<(Label, Copied)> = [],
+  copies: List<(Label, Copied)> = [],
   complaints: List<Complaint> = [],
 }
 
@@ -51,12 +51,12 @@ fn Inbox.add_email(edit self, bytes: [u8]) {
     @entries.any(entry => entry.email == reading.email) and @complaints == old @complaints
   }
 
-  // The same goes for the copies that it carries.
+  // The same goes for the copies of instructions in it.
   claim if emails.parse(bytes) returns reading {
-    every copied in reading.copies { @carried.any(each => each.1 == copied) }
+    every copied in reading.copies { @copies.any(each => each.1 == copied) }
   }
 
-  claim (old @carried).is_prefix_of(@carried)
+  claim (old @copies).is_prefix_of(@copies)
 
   claim @complaints.size > old @complaints.size or emails.parse(bytes) returns _
   claim (old @entries).is_prefix_of(@entries) and (old @complaints).is_prefix_of(@complaints)
@@ -67,7 +67,7 @@ fn Inbox.add_email(edit self, bytes: [u8]) {
     return
   }
 
-  for copied in reading.copies { @carried.push((label, copied)) }
+  for copied in reading.copies { @copies.push((label, copied)) }
   @entries.push(Entry { label, email: reading.email })
 }
 
@@ -81,7 +81,7 @@ fn Inbox.next_label(edit self, bytes: [u8]) -> Label {
 pub fn Inbox.book(self) -> Book {
   claim succeeds
     == (@complaints.is_empty()
-      and (every (_, copied) in @carried { is_given(copied, @entries) })
+      and (every (_, copied) in @copies { is_given(copied, @entries) })
       and not Book.apply failed _)
 
   // The emails are applied in the order that they were sent.
@@ -107,7 +107,7 @@ pub fn Inbox.book(self) -> Book {
     }
   }
 
-  var complaints = @complaints + @only_copies()
+  var complaints = @complaints + @unsaved_copy_complaints()
   book = apply_all(@originals().sorted_by(entry => entry.email.sent_at), edit complaints)
   if not complaints.is_empty() {
     fail Rejected { complaints: complaints.sorted_by(complaint => complaint.label.number) }
@@ -138,7 +138,7 @@ fn Inbox.originals(self) -> List<Entry> {
     }
   }
 
-  firsts = duplicates.first_copies(@entries.map(entry => entry.email))
+  firsts = duplicates.first_saves(@entries.map(entry => entry.email))
   var kept = List<Entry>()
   for at, entry in @entries {
     invariant every each in kept {
@@ -152,15 +152,15 @@ fn Inbox.originals(self) -> List<Entry> {
 }
 
 // A complaint for each copy of an instruction that no saved email gives as its own.
-fn Inbox.only_copies(self) -> List<Complaint> {
-  claim result.is_empty() == every (_, copied) in @carried { is_given(copied, @entries) }
+fn Inbox.unsaved_copy_complaints(self) -> List<Complaint> {
+  claim result.is_empty() == every (_, copied) in @copies { is_given(copied, @entries) }
 
-  if @carried.is_empty() { return [] }
+  if @copies.is_empty() { return [] }
   given = Set.of(@entries.flat_map(entry => entry.email.instructions.map(copies.comparable)))
   var complaints = List<Complaint>()
-  for done, (label, copied) in @carried {
+  for done, (label, copied) in @copies {
     invariant complaints.is_empty()
-      == every (_, each) in @carried[..done] { is_given(each, @entries) }
+      == every (_, each) in @copies[..done] { is_given(each, @entries) }
 
     if copied.instruction is some(each) and given.has(copies.comparable(each)) { continue }
     reason = "it quotes, forwards or attaches an instruction for \"{copied.reference}\", which isn't acted on, and no saved email gives the same one"

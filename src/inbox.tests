@@ -23,7 +23,7 @@ test "emails apply in the order that they were sent, allowing for time zones" {
   expect march_rent(each(rent() + earlier + later, later + earlier + rent())) == "920.00"
 }
 
-test "emails sent at the same instant apply in the file's order, and a copy is ignored" {
+test "emails sent at the same instant apply in the file's order, and a duplicate is ignored" {
   first = new_amount("2 Jan 2027 09:00 +0000", "910")
   second = new_amount("2 Jan 2027 09:00 +0000", "920")
   expect march_rent(rent() + first + second + first + rent()) == "920.00"
@@ -261,13 +261,13 @@ fn Save.text(self) -> Text {
   saved_email(@sent.text, body, @id_line.text).replace("<ann@example.com>", "<{@sender.address}>")
 }
 
-fn Save.is_copy_of(self, other: Save) -> Bool {
+fn Save.is_duplicate_of(self, other: Save) -> Bool {
   @is_large == other.is_large
     and ((@sender.person == other.sender.person and @sent.second == other.sent.second)
       or (@id_line.id is not none and @id_line.id == other.id_line.id))
 }
 
-// The first save of each email. A copy of a copy is the same email.
+// The first save of each email. A duplicate of a duplicate is the same email.
 fn originals(saves: [Save]) -> List<Save> {
   var firsts = List<Save>(), known = List<Save>()
   for save in saves {
@@ -275,7 +275,7 @@ fn originals(saves: [Save]) -> List<Save> {
     firsts.push(save)
     known.push(save)
     for _ in saves {
-      known = saves.filter(each => known.any(other => each.is_copy_of(other)))
+      known = saves.filter(each => known.any(other => each.is_duplicate_of(other)))
     }
   }
 
@@ -289,11 +289,11 @@ fn check_saves(saves: [Save]) {
   expect [order] == book_of(rent() + firsts.map(save => save.text()).join("")).orders()
 }
 
-test "each email gives one extra, from its first copy, however it was saved" (saves: Saves) {
+test "each email gives one extra, from its first save, however it was saved" (saves: Saves) {
   check_saves(saves)
 }
 
-test "two copies with nothing in common count as one if a third matches both" {
+test "two duplicates with nothing in common count as one if a third matches both" {
   original = Save { sender: :ann, sent: :at_first, id_line: :first, is_large: true }
   relayed = Save { ..original, sender: :zoe, sent: :just_after }
   var saves: List<Save> = [original, Save { ..relayed, id_line: :missing }]
