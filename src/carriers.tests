@@ -113,9 +113,9 @@ test "a copy that its email corrects changes nothing" (carrier: Carrier, sample:
   }
 }
 
-// A line of a change. `term` is empty if it isn't for one, and `pounds` and `due` are those of an
-// extra that can be read.
-table ChangeLine | text: Str                     | term: Str  | pounds: Int? | due: Str? {
+// A line of a change. `field` is empty if it needs no correction, and `pounds` and `due` are those
+// of an extra that can be read.
+table ChangeLine | text: Str                     | field: Str | pounds: Int? | due: Str? {
   payee          | "Payee: Jet"                  | "payee"    | none         | none
   no_payee       | "Payee:"                      | "payee"    | none         | none
   amount         | "Amount: 1,000"               | "amount"   | none         | none
@@ -132,7 +132,7 @@ table ChangeLine | text: Str                     | term: Str  | pounds: Int? | d
   bad_label      | "Amont: 5"                    | ""         | none         | none
 }
 
-table Correction | text: Str                  | term: Str  | pounds: Int? | due: Str? {
+table Correction | text: Str                  | field: Str | pounds: Int? | due: Str? {
   payee          | "Payee: Jet Ltd"           | "payee"    | none         | none
   amount         | "Amount: 100"              | "amount"   | none         | none
   schedule       | "Schedule: yearly"         | "schedule" | none         | none
@@ -146,7 +146,7 @@ type ChangeLines = List<ChangeLine> where it.size <= 3
 type Corrections = List<Correction> where it.size <= 5
 
 fn Correction.answers(self, line: ChangeLine) -> Bool {
-  @term == line.term and (line.due is none or @due == line.due or @pounds == line.pounds)
+  @field == line.field and (line.due is none or @due == line.due or @pounds == line.pounds)
 }
 
 // Each is a change of its own, from a day of its own.
@@ -159,7 +159,7 @@ fn changes_to(name: Str, corrections: [Correction]) -> Text {
   text
 }
 
-test "we're told of a copied change just when its email leaves one of its terms uncorrected" (
+test "we're told of a copied change just when its email leaves one of its lines uncorrected" (
   carrier: Carrier,
   lines: ChangeLines,
   corrections: Corrections,
@@ -168,7 +168,7 @@ test "we're told of a copied change just when its email leaves one of its terms 
   own = "{changes_to("GAS", corrections)}{changes_to("rent", to_rent)}Cancel order: gas"
   email = carrier.email(own, "Change order: gas{lines.map(line => "\n{line.text}").join("")}")
   is_corrected = not corrections.is_empty()
-    and lines.all(line => line.term == "" or corrections.any(each => each.answers(line)))
+    and lines.all(line => line.field == "" or corrections.any(each => each.answers(line)))
   if is_corrected {
     expect orders_after([email]) == orders_after([plain_email(own)])
   } else {
@@ -176,12 +176,12 @@ test "we're told of a copied change just when its email leaves one of its terms 
   }
 }
 
-test "each copied line is corrected just by its own term, whatever else is wrong with the copy" {
+test "each copied line is corrected just by its own field, whatever else is wrong with the copy" {
   line = each(ChangeLine.all)
   correction = each(Correction.all)
   copied = quoted("Change order: gas\n{each("", "Effective: soon\n")}{line.text}")
   email = plain_email(changes_to("gas", [correction]) + copied)
-  expect complaints_of([email]).is_empty() == (line.term == "" or correction.answers(line))
+  expect complaints_of([email]).is_empty() == (line.field == "" or correction.answers(line))
 }
 
 test "only the same heading corrects a copy" (carrier: Carrier) {

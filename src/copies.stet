@@ -6,14 +6,15 @@ import unicode
 import ./amount { Amount }
 import ./extras { Extra }
 import ./instructions { Instruction }
-import ./keywords { Field, Heading }
+import ./keywords { Heading }
+import ./orders { Term }
 import ./quoting { Line }
 
 // `instruction` is none if the copy isn't well formed.
 pub data Copied { reference: Text, instruction: Instruction? }
 
 // Something that an email's own instructions give for an order.
-type Given = heading(Heading) | term(Field) | extra_of(Amount) | extra_on(Date)
+type Given = heading(Heading) | term(Term) | any_extra | extra_of(Amount) | extra_on(Date)
 
 // `texts` is all the text in an email, and `own` is the sender's own instructions. Those are left
 // out, and so is any copy that they correct.
@@ -46,9 +47,9 @@ pub fn find(texts: [Text], own: [Instruction]) -> List<Copied> {
 fn given_by(instruction: Instruction) -> List<Given> {
   var given: List<Given> = [:heading(instruction.heading())]
   if instruction.action is :change(changes) {
-    for field in changes.terms() { given.push(:term(field)) }
+    for term in changes.terms() { given.push(:term(term)) }
     if changes.extra is some(extra) {
-      given.append([:term(:extra), :extra_of(extra.amount), :extra_on(extra.date)])
+      given.append([:any_extra, :extra_of(extra.amount), :extra_on(extra.date)])
     }
   }
 
@@ -63,13 +64,12 @@ fn is_corrected(heading: Heading, paragraph: [Line], given: Set<Given>) -> Bool 
 
 fn is_line_corrected(line: Str, given: Set<Given>) -> Bool {
   (field, value) = keywords.split_field(line) else return true
+  if field.term is some(term) { return given.has(:term(term)) }
+  if field is not :extra { return true }
 
   // Extras add up, so one with another amount and another date is a different payment.
-  if field is :extra and Extra.parse(value) is some(extra) {
-    return given.has(:extra_of(extra.amount)) or given.has(:extra_on(extra.date))
-  }
-
-  field is :effective or given.has(:term(field))
+  extra = Extra.parse(value) else return given.has(:any_extra)
+  given.has(:extra_of(extra.amount)) or given.has(:extra_on(extra.date))
 }
 
 // The lines of the instruction whose heading is the first of `lines`.

@@ -15,6 +15,7 @@ import ./extras { Extra }
 import ./keywords { Field, Heading, heading_for, split_label, tidied }
 import ./lookalikes
 import ./notice { Notice }
+import ./orders { Term }
 import ./replies
 
 pub const max_years_away = 50
@@ -45,23 +46,23 @@ Mistake is Shown {
   }
 }
 
-pub table Problem   | message: Str {
-  unknown_heading   | "this looks like an instruction, which must begin with New order:, Change order: or Cancel order:"
-  unknown_field     | "expected Payee, Amount, Schedule, Notice, Extra, Effective or a blank line"
-  stray_field       | "this looks like a Payee, Amount, Schedule, Notice, Extra or Effective line, which must follow a New order, Change order or Cancel order line with no blank line between"
-  stray_from        | "this isn't the header of an earlier email, and a date belongs on an instruction's Effective line"
-  unquoted_copy     | "this seems to begin an earlier email with no > marks, so the instruction below it may be an old one"
-  repeated_field    | "the instruction already has this field"
-  bad_name          | "expected a name, with no control characters, and no other heading or field on its line"
-  bad_amount        | "expected an amount above zero, such as GBP 1,250.00"
-  bad_schedule      | "expected a schedule such as monthly on the 31st, every second Friday or quarterly"
-  bad_notice        | "expected a notice of 0 to 30 working days, such as 3 working days, or default"
-  bad_extra         | "expected an amount above zero and a real date, such as GBP 200.00 on 2027-03-15"
-  bad_date          | "expected a real date, written as 2027-03-31"
-  incomplete_order  | "a new order needs a Payee, an Amount and a Schedule"
-  order_with_extra  | "a new order can't have an Extra, which belongs in a change"
-  empty_change      | "a change needs a Payee, an Amount, a Schedule, a Notice or an Extra"
-  cancel_with_terms | "a cancellation takes only an Effective date"
+pub table Problem     | message: Str {
+  unknown_heading     | "this looks like an instruction, which must begin with New order:, Change order: or Cancel order:"
+  unknown_field       | "expected Payee, Amount, Schedule, Notice, Extra, Effective or a blank line"
+  stray_field         | "this looks like a Payee, Amount, Schedule, Notice, Extra or Effective line, which must follow a New order, Change order or Cancel order line with no blank line between"
+  stray_from          | "this isn't the header of an earlier email, and a date belongs on an instruction's Effective line"
+  unquoted_copy       | "this seems to begin an earlier email with no > marks, so the instruction below it may be an old one"
+  repeated_field      | "the instruction already has this field"
+  bad_name            | "expected a name, with no control characters, and no other heading or field on its line"
+  bad_amount          | "expected an amount above zero, such as GBP 1,250.00"
+  bad_schedule        | "expected a schedule such as monthly on the 31st, every second Friday or quarterly"
+  bad_notice          | "expected a notice of 0 to 30 working days, such as 3 working days, or default"
+  bad_extra           | "expected an amount above zero and a real date, such as GBP 200.00 on 2027-03-15"
+  bad_date            | "expected a real date, written as 2027-03-31"
+  incomplete_order    | "a new order needs a Payee, an Amount and a Schedule"
+  order_with_extra    | "a new order can't have an Extra, which belongs in a change"
+  empty_change        | "a change needs a Payee, an Amount, a Schedule, a Notice or an Extra"
+  cancel_with_changes | "a cancellation takes only an Effective date"
 }
 
 // An instruction whose paragraph is still being read.
@@ -130,7 +131,7 @@ fn Draft.add(edit self, label: Str, value: Str) {
 }
 
 fn Draft.finish(self) -> Instruction {
-  has_terms = @seen.any(field => field is not :effective)
+  has_changes = @seen.any(field => field is not :effective)
   action: Action = match @heading {
     :open => {
       if @changes.extra is not none { fail Problem.order_with_extra }
@@ -138,8 +139,8 @@ fn Draft.finish(self) -> Instruction {
         (@changes.payee, @changes.amount, @changes.cadence) else fail Problem.incomplete_order
       :open(payee, amount, cadence, @changes.notice else :office_default)
     }
-    :change => if has_terms { :change(@changes) } else { fail Problem.empty_change }
-    :cancel => if has_terms { fail Problem.cancel_with_terms } else { :cancel }
+    :change => if has_changes { :change(@changes) } else { fail Problem.empty_change }
+    :cancel => if has_changes { fail Problem.cancel_with_changes } else { :cancel }
   }
 
   Instruction { reference: @reference, effective: @effective, action }
@@ -185,12 +186,12 @@ pub fn find_far_date(found: [Instruction], sent: Date) -> Date? {
 // The name of an order whose change would never take effect, because one further down the same
 // email gives the same term from the same day or an earlier one.
 pub fn find_overridden(found: [Instruction], sent: Date) -> Str? {
-  var last_given = Map<(Text, Field), Date>()
+  var last_given = Map<(Text, Term), Date>()
   for instruction in found {
     :change(changes) = instruction.action else continue
     effective = instruction.effective_date(sent)
-    for field in changes.terms() {
-      key = (unicode.name_key(instruction.reference), field)
+    for term in changes.terms() {
+      key = (unicode.name_key(instruction.reference), term)
       if last_given.get(key) is some(above) and effective <= above { return instruction.reference }
       last_given[key] = effective
     }
@@ -199,13 +200,13 @@ pub fn find_overridden(found: [Instruction], sent: Date) -> Str? {
   none
 }
 
-// An extra isn't a term, since extras add up and none overrides another.
-pub fn Changes.terms(self) -> List<Field> {
-  Field.all.filter(field => match field {
+pub fn Changes.terms(self) -> List<Term> { Term.all.filter(term => @gives(term)) }
+
+fn Changes.gives(self, term: Term) -> Bool {
+  match term {
     :payee => @payee is not none
     :amount => @amount is not none
     :schedule => @cadence is not none
     :notice => @notice is not none
-    :extra | :effective => false
-  })
+  }
 }

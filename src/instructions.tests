@@ -76,14 +76,14 @@ expect problem("Change order: a\nNotice: 3 days") == :bad_notice
 expect problem("Cancel order: a\nEffective: 2027-02-31") == :bad_date
 expect problem("New order: a\nPayee: Acme\nAmount: 5") == :incomplete_order
 expect problem("Change order: a\nEffective: 2027-03-01") == :empty_change
-expect problem("Cancel order: a\nAmount: 5") == :cancel_with_terms
-expect problem("Cancel order: a\nNotice: default") == :cancel_with_terms
+expect problem("Cancel order: a\nAmount: 5") == :cancel_with_changes
+expect problem("Cancel order: a\nNotice: default") == :cancel_with_changes
 
 const extra_line = "Extra: 5 on 2027-03-15"
 
 expect problem("Change order: a\nExtra: 5") == :bad_extra
 expect problem("Change order: a\n{extra_line}\nExtra: 6 on 2027-04-15") == :repeated_field
-expect problem("Cancel order: a\n{extra_line}") == :cancel_with_terms
+expect problem("Cancel order: a\n{extra_line}") == :cancel_with_changes
 
 expect problem("New order: a\nPayee: b\nAmount: 5\nSchedule: weekly\n{extra_line}")
   == :order_with_extra

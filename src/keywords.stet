@@ -1,6 +1,7 @@
 // The headings and the fields that an instruction's lines begin with, and how to split one off.
 
 import unicode
+import ./orders { Term }
 
 pub table Heading | label: Str {
   open            | "new order"
@@ -8,7 +9,15 @@ pub table Heading | label: Str {
   cancel          | "cancel order"
 }
 
-pub type Field = payee | amount | schedule | notice | extra | effective
+// `term` is the one that the field gives, if any.
+pub table Field | term: Term? {
+  payee         | :payee
+  amount        | :amount
+  schedule      | :schedule
+  notice        | :notice
+  extra         | none
+  effective     | none
+}
 
 // Pasted text often brings a byte-order mark, a zero-width space or a soft hyphen, which nobody can
 // see to remove.

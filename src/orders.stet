@@ -30,7 +30,8 @@ pub data Amendment {
   source: Source,
 }
 
-type Term = payee | amount | schedule | notice
+// What a change can replace. An extra isn't a term, since extras add up and none replaces another.
+pub type Term = payee | amount | schedule | notice
 
 fn Amendment.gives(self, term: Term) -> Bool {
   match term {
