@@ -27,6 +27,8 @@ fn is_deleted(message: mbox.Message) -> Bool {
   headers = mime.Headers.parse(message.bytes)
   if headers.get_all("x-gmail-labels").any(has_discarding_label) { return true }
 
+  // extra/mbox only reads flags from a whole Message, which it edits, and it trusts any X-Status.
+  // So it's given one that has just the header, without a status that the sender wrote.
   var marked = mbox.Message { bytes: [] }
   for field in headers.fields() {
     if not is_senders_status(field) { marked.bytes.extend(field.raw) }
@@ -36,7 +38,9 @@ fn is_deleted(message: mbox.Message) -> Bool {
 }
 
 fn has_discarding_label(value: [u8]) -> Bool {
-  // Gmail puts quotes around a label that has a comma of its own.
+  // Gmail puts quotes around a label that has a comma of its own, as in "Gas,Trash,Oil". What's
+  // inside is dropped, so that it isn't split at those commas. The quotes stay, so that text on
+  // either side of them can't pass for a whole label.
   text = mime.decode_header_text(value)
   pieces = text.split('"').list()
   var labels = ""

@@ -164,16 +164,20 @@ pub fn Order.replaced_changes(self, horizon: Horizon) -> List<Date> {
 }
 
 // The dates on which an amendment gives the term, and it comes from one with an earlier date.
+//
+// On any date, the term comes from the last amendment sent that has taken effect. So going from the
+// last sent to the first, an amendment loses its date if one that's been passed starts earlier. The
+// exception is a date that an even later amendment gave again, and so won back.
 fn Order.lost_dates(self, term: Term) -> List<Date> {
-  var lost = List<Date>(), held = Set<Date>(), earliest: Date? = none
+  var lost = List<Date>(), won = Set<Date>(), earliest_won: Date? = none
   for amendment in reverse @amendments {
     date = amendment.effective
-    if not amendment.gives(term) or held.has(date) { continue }
-    if earliest is some(rival) and rival < date {
+    if not amendment.gives(term) or won.has(date) { continue }
+    if earliest_won is some(rival) and rival < date {
       lost.push(date)
     } else {
-      held.add(date)
-      earliest = date
+      won.add(date)
+      earliest_won = date
     }
   }
 
