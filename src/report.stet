@@ -3,30 +3,31 @@
 import time { Date }
 import unicode
 import zone
-import ./listings { Listing }
+import ./listings { Listed, Listing }
 import ./orders { Horizon }
 
-const remind_column = 2
+table Column | title: Str | alignment: unicode.Align {
+  order      | "Order"    | :left
+  date       | "Date"     | :left
+  remind     | "Remind"   | :left
+  amount     | "Amount"   | :right
+  payee      | "Payee"    | :left
+}
 
 pub fn table_of(listings: [Listing], horizon: Horizon) -> Text {
   if listings.is_empty() { return "There are no standing orders.\n" }
 
   has_notice = listings.any(listing => listing.payments.any(listed => listed.has_notice()))
-  var rows: List<List<Text>> = [["Order", "Date", "Amount", "Payee"]]
-  var alignments: List<unicode.Align> = [:left, :left, :right, :left]
-  if has_notice {
-    rows[0].insert(remind_column, "Remind")
-    alignments.insert(remind_column, :left)
-  }
-
+  columns = Column.all.filter(column => has_notice or column is not :remind)
+  var rows: List<List<Text>> = [columns.map(column => "{column.title}")]
   for listing in listings {
     rows.push([])
-    rows.append(rows_of(listing, horizon, has_notice))
+    rows.append(rows_of(listing, horizon, columns))
   }
 
   title = if has_notice { "Payments and reminders" } else { "Payments due" }
-  columns = unicode.format_table(rows, alignments)
-  "{title} from {horizon.first} to {horizon.last}\n\n{columns}{notes_on(listings, horizon)}"
+  lines = unicode.format_table(rows, columns.map(column => column.alignment))
+  "{title} from {horizon.first} to {horizon.last}\n\n{lines}{notes_on(listings, horizon)}"
 }
 
 // These follow the table, after a blank line.
@@ -43,21 +44,10 @@ fn notes_on(listings: [Listing], horizon: Horizon) -> Text {
 }
 
 // Every order has at least one row, so that staff can see that its emails were read.
-fn rows_of(listing: Listing, horizon: Horizon, shows_remind: Bool) -> List<List<Text>> {
+fn rows_of(listing: Listing, horizon: Horizon, columns: [Column]) -> List<List<Text>> {
   order = listing.order
-  var rows = List<List<Text>>()
-  for listed in listing.payments {
-    payment = listed.payment
-    var row: List<Text> = [
-      order.reference,
-      with_weekday(payment.date),
-      "{payment.terms.amount}",
-      if payment.is_extra { "{payment.terms.payee} (extra)" } else { payment.terms.payee },
-    ]
-    if shows_remind { row.insert(remind_column, with_weekday(listed.remind_on)) }
-    rows.push(row)
-  }
-
+  var rows =
+    listing.payments.map(listed => columns.map(column => column.cell(order.reference, listed)))
   if order.last_day() is some(last_day) and last_day <= horizon.last {
     rows.push([order.reference, "{last_day} cancelled"])
   } else if rows.is_empty() {
@@ -65,6 +55,17 @@ fn rows_of(listing: Listing, horizon: Horizon, shows_remind: Bool) -> List<List<
   }
 
   rows
+}
+
+fn Column.cell(self, reference: Str, listed: Listed) -> Text {
+  payment = listed.payment
+  match self {
+    :order => reference
+    :date => with_weekday(payment.date)
+    :remind => with_weekday(listed.remind_on)
+    :amount => "{payment.terms.amount}"
+    :payee => if payment.is_extra { "{payment.terms.payee} (extra)" } else { payment.terms.payee }
+  }
 }
 
 fn with_weekday(date: Date) -> Text { zone.format("%F %a", date.start_of_day()) }
