@@ -1,5 +1,6 @@
 #!/bin/sh
-# Runs the README's example through the built program, and opens the result with Python's mail reader.
+# Runs the README's examples through the built program, checks that it shows their emails and tables
+# as they are, and opens the reminders with Python's mail reader.
 set -eu
 example=$(dirname "$0")/../examples/instructions.mbox
 
@@ -21,6 +22,15 @@ paper      2027-02-10 cancelled
 
 insurance  2027-01-15 Fri          GBP 312.00  Safe & Sound
 insurance  2027-04-15 Thu          GBP 312.00  Safe & Sound
+END
+
+TZ=UTC "$PROGRAM" "$example" --out early.mbox --from 2027-01-25 --until 2027-02-25 --notice 2 > early_table
+
+python3 - "$(dirname "$0")/../README.md" "$example" table early_table <<'END'
+import sys
+readme, *shown = [open(path).read() for path in sys.argv[1:]]
+for text in shown:
+    assert f"```\n{text.rstrip()}\n```" in readme, text
 END
 
 python3 - <<'END'
