@@ -76,6 +76,10 @@ fn Mention.counts_in(self, place: Place) -> Bool {
   if @field is some(field) { counts(field, place, @value) } else { not @value.is_blank() }
 }
 
+fn Mention.place_in_prose(self) -> Place {
+  if @is_alone { :alone } else { :sentence }
+}
+
 pub fn has_label_in_name(name: Str) -> Bool {
   mentions_in(name).any(mention => mention.counts_in(:name))
 }
@@ -113,9 +117,9 @@ pub fn classify(line: Str, previous: Str) -> Lookalike? {
 // what was meant, so it wins over an earlier one that only counts in prose.
 fn by_mention(line: Str) -> Lookalike? {
   mentions = mentions_in(line)
-  found = try (mentions.first_where(each => each.counts_in(:name)) else mentions.first_where(
-    each => each.counts_in(if each.is_alone { :alone } else { :sentence })
-  ))
+  in_name = mentions.first_where(each => each.counts_in(:name))
+  in_prose = mentions.first_where(each => each.counts_in(each.place_in_prose()))
+  found = try (in_name else in_prose)
   if found.field is none { :heading } else { :field }
 }
 
